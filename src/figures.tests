@@ -1,0 +1,42 @@
+fn row(name: Str, before: Int, after: Int) -> Row {
+  Row { name, before: amount.one * before, after: amount.one * after }
+}
+
+fn complaint(text: Str) -> Text {
+  _ = parse(text) catch e { return e.message }
+  "accepted"
+}
+
+test "a spreadsheet's export is read, with its headings" {
+  figures =
+    parse("\u{feff}loaf,baked,sold\r\n\"Rye, dark\", 12 ,9\r\n,,\r\n\r\nBun,\"1,200\",0\r\n")
+  expect figures.rows == [row("Rye, dark", 12, 9), row("Bun", 1200, 0)]
+  expect figures.headings == ("baked", "sold")
+}
+
+test "a first row of figures isn't taken for a header, unless it's said to be one" {
+  text = "item,2025,2026\nRye,3,4"
+  expect parse(text) == Figures { rows: [row("item", 2025, 2026), row("Rye", 3, 4)] }
+  expect parse(text, has_header: true)
+    == Figures { rows: [row("Rye", 3, 4)], headings: ("2025", "2026") }
+}
+
+test "a row that grew has lost nothing" {
+  expect (row("a", 5, 3).loss(), row("a", 5, 3).grew()) == (2 * amount.one, false)
+  expect (row("a", 5, 5).loss(), row("a", 5, 5).grew()) == (0, false)
+  expect (row("a", 5, 8).loss(), row("a", 5, 8).grew()) == (0, true)
+}
+
+test complaint {
+  ""                               => "the table has no rows of figures"
+  "loaf,baked,sold"                => "the table has no rows of figures"
+  "Rye,12"                         => "line 1: expected a name and two amounts, but found 2 cells"
+  "Rye,1,200,900"                  => "line 1: expected a name and two amounts, but found 4 cells"
+  "Rye,12,ten"                     => "line 1: \"ten\" isn't a number such as 1200 or 12.5"
+  "Rye,,"                          => "line 1: \"\" isn't a number such as 1200 or 12.5"
+  "a,1,1\n\nb,one,no"              => "line 3: \"one\" isn't a number such as 1200 or 12.5"
+  "a,1,1\nb,4,-2"                  => "line 2: \"-2\" is negative"
+  " ,4,2"                          => "line 1: the row has no name"
+  "a,1,1\n\"b,4,2"                 => "line 2: a quote isn't closed"
+  "a,1000000000000000000,0\nb,1,0" => "line 2: the first amounts add up to more than 10^18"
+}
