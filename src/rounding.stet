@@ -1,0 +1,115 @@
+// Turns amounts into whole tiles.
+import ./amount { Amount }
+
+// What one tile stands for.
+pub type Worth = Amount where it > 0
+
+// Whether the tiles are less than one tile from the amount, and so exact wherever they can be.
+pub spec fn counts_out(tiles: Int, amount: Int, worth: Int) -> Bool {
+  amount - worth < tiles * worth < amount + worth
+}
+
+pub spec fn is_nearest(tiles: Int, amount: Int, worth: Int) -> Bool {
+  2 * amount - worth <= 2 * tiles * worth <= 2 * amount + worth
+}
+
+pub fn nearest(amount: i128, worth: Worth) -> Size {
+  require amount >= 0
+  claim is_nearest(result, amount, worth)
+
+  Size((2 * amount + worth) / (2 * worth))
+}
+
+// Rounds each amount up or down so that the total comes out right. Rounding each by itself would
+// make many small amounts vanish. The largest remainders go up, and the earliest wins a tie.
+pub fn share_out(amounts: [Amount], worth: Worth) -> List<Size> {
+  claim result.size == amounts.size
+  claim every i in 0..amounts.size { counts_out(result[i], amounts[i], worth) }
+  claim is_nearest(result.sum(), amounts.sum(), worth)
+  claim every i in 0..amounts.size {
+    every j in 0..amounts.size {
+      if amounts[i] > amounts[j] { result[i] >= result[j] }
+    }
+  }
+
+  remainders: List<i128> = amounts.map(amount => amount % worth)
+  proof too_few_to_run_out(remainders, worth)
+  goes_up = pick_largest(remainders, nearest(remainders.sum(), worth), worth)
+  var tiles = List<Size>()
+  for at, amount in amounts {
+    invariant tiles.size == at
+    invariant every i in 0..at {
+      tiles[i] == amounts[i] / worth + if goes_up[i] { 1 } else { 0 }
+    }
+
+    invariant tiles.sum() * worth
+      == amounts[..at].sum()
+        - remainders[..at].sum()
+        + goes_up[..at].count(is_picked => is_picked) * worth
+
+    tiles.push(Size(amount / worth) + if goes_up[at] { 1 } else { 0 })
+  }
+
+  tiles
+}
+
+// Marks the `wanted` largest of the remainders.
+fn pick_largest(remainders: [i128], wanted: Size, worth: Worth) -> List<Bool> {
+  proved require every remainder in remainders { remainder < worth }
+  proved require wanted <= remainders.count(remainder => remainder >= 1)
+  claim result.size == remainders.size and result.count(is_picked => is_picked) == wanted
+  claim every i in 0..result.size {
+    if result[i] { remainders[i] > 0 }
+  }
+
+  claim every i in 0..result.size {
+    every j in 0..result.size {
+      if remainders[i] > remainders[j] and result[j] { result[i] }
+    }
+  }
+
+  // This finds the smallest remainder that's picked, by bisection.
+  var cutoff: i128 = 1, too_high: i128 = worth + 1
+  while too_high - cutoff > 1 {
+    invariant 1 <= cutoff < too_high <= worth + 1
+    invariant remainders.count(each => each >= too_high) <= wanted
+    invariant wanted <= remainders.count(each => each >= cutoff)
+
+    middle = (cutoff + too_high) / 2
+    if count_from(remainders, middle) >= wanted { cutoff = middle } else { too_high = middle }
+  }
+
+  var ties = wanted - count_from(remainders, too_high), picked = List<Bool>()
+  for at, remainder in remainders {
+    invariant picked.size == at
+    invariant picked.count(is_picked => is_picked)
+        + ties
+        + remainders[at..].count(each => each >= too_high)
+      == wanted
+    invariant 0
+      <= ties
+      <= remainders[at..].count(each => each >= cutoff)
+        - remainders[at..].count(each => each >= too_high)
+    invariant every i in 0..at {
+      if picked[i] { remainders[i] >= cutoff } else { remainders[i] <= cutoff }
+    }
+
+    wins_tie = remainder == cutoff and ties > 0
+    if wins_tie { ties -= 1 }
+    picked.push(remainder > cutoff or wins_tie)
+  }
+
+  picked
+}
+
+fn count_from(remainders: [i128], least: i128) -> Size {
+  remainders.count(remainder => remainder >= least)
+}
+
+// Each remainder is less than a tile, so they add up to no more tiles than there are remainders.
+proof fn too_few_to_run_out(remainders: [Int], worth: Int) {
+  require every remainder in remainders { 0 <= remainder < worth }
+  claim 0 <= remainders.sum() <= remainders.count(remainder => remainder >= 1) * worth
+
+  if remainders.size > 0 { too_few_to_run_out(remainders[..remainders.size - 1], worth) }
+}
