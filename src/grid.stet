@@ -1,0 +1,57 @@
+// Places on the mosaic's grid, which has one tile in each cell. y runs down the page.
+import arrays
+
+pub data Cell { x: Int, y: Int }
+
+pub fn Cell.plus(self, other: Cell) -> Cell { Cell { x: @x + other.x, y: @y + other.y } }
+
+// The eight cells that share a side or a corner with this one.
+pub fn Cell.neighbors(self) -> [Cell; 8] { arrays.map(steps, ((x, y)) => @plus(Cell { x, y })) }
+
+const steps: [(Int, Int); 8] = [
+  (1, 0),
+  (0, 1),
+  (-1, 0),
+  (0, -1),
+  (1, 1),
+  (-1, 1),
+  (-1, -1),
+  (1, -1),
+]
+
+pub data Area { x: Int, y: Int, width: Int, height: Int }
+
+// The smallest area that holds all the cells.
+pub fn bounds(cells: [Cell]) -> Area {
+  first = cells.first() else return Area { x: 0, y: 0, width: 0, height: 0 }
+  var low = first, high = first
+  for cell in cells {
+    low = Cell { x: min(low.x, cell.x), y: min(low.y, cell.y) }
+    high = Cell { x: max(high.x, cell.x), y: max(high.y, cell.y) }
+  }
+
+  Area { x: low.x, y: low.y, width: high.x - low.x + 1, height: high.y - low.y + 1 }
+}
+
+// Counts the separate pieces that the cells form. A shared corner joins two cells.
+pub fn count_pieces(cells: [Cell]) -> Int {
+  var unvisited = Set.of(cells), pieces = 0
+  for start in cells {
+    if not unvisited.swap_remove(start) { continue }
+    pieces += 1
+    var frontier: List<Cell> = [start]
+    while frontier.pop() is some(cell) {
+      for neighbor in cell.neighbors() {
+        if unvisited.swap_remove(neighbor) { frontier.push(neighbor) }
+      }
+    }
+  }
+
+  pieces
+}
+
+test "cells are one piece if they touch, even at a corner" {
+  cells = [Cell { x: 0, y: 0 }, Cell { x: 1, y: -1 }, Cell { x: 3, y: 0 }]
+  expect count_pieces(cells) == 2
+  expect bounds(cells) == Area { x: 0, y: -1, width: 4, height: 2 }
+}
