@@ -1,6 +1,7 @@
 // A goat of exactly so many tiles, in one piece.
 import vectors { vec2 }
 import ./grid { Cell }
+import ./kids
 import ./pose { Age, Pose }
 
 // The eye is painted on one of the cells, so a goat of no tiles has none.
@@ -9,7 +10,8 @@ pub data Goat { cells: List<Cell>, eye: Cell? }
 pub fn Goat.new(tiles: Size, age: Age) -> Goat {
   claim result.cells.size == tiles
 
-  if tiles == 0 { return Goat { cells: [], eye: none } }
+  if kids.cells(tiles) is some(kid) { return Goat { cells: kid, eye: kid.first() } }
+
   stencil = Stencil.fitted(Pose(age), tiles)
   cells = stencil.fill(tiles)
   eye = cells.min_by(cell => (stencil.point(cell) - stencil.pose.eye).length())
