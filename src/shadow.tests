@@ -1,0 +1,26 @@
+fn sketch(shadow: Shadow, area: Area) -> List<Text> {
+  List.filled_by(area.height, y => {
+    List
+      .filled_by(area.width, x => {
+        cell = Cell { x: area.x + x, y: area.y + y }
+        if shadow.kept.has(cell) { "#" } else if shadow.bitten.has(cell) { "o" } else { "." }
+      })
+      .join("")
+  })
+}
+
+test "a small loss is one round bite from the edge" {
+  area = Area { x: 3, y: 7, width: 10, height: 6 }
+  expect sketch(Shadow(Count { kept: 42, bitten: 14 }, area, 1), area)
+    == ["##########", "##########", "##########", "#####oooo#", "####ooooo#", "..#ooooo.."]
+}
+
+test "biting moves no tile, and every tile stays in the area" (kept: u8, bitten: u8, seed: Int) {
+  tiles = Int(kept) + Int(bitten)
+  area = Area { x: -4, y: 9, width: 15, height: tiles.ceil_div(15) }
+  whole = Shadow(Count { kept: tiles, bitten: 0 }, area, seed).kept
+  nibbled = Shadow(Count { kept, bitten }, area, seed)
+  expect Set.of(nibbled.kept + nibbled.bitten) == Set.of(whole)
+  expect Set.of(whole).size == tiles
+  expect whole.all(cell => -4 <= cell.x < 11 and 9 <= cell.y < 9 + area.height)
+}
