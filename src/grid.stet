@@ -21,6 +21,10 @@ const steps: [(Int, Int); 8] = [
 
 pub data Area { x: Int, y: Int, width: Int, height: Int }
 
+pub fn Area.right(self) -> Int { @x + @width }
+pub fn Area.bottom(self) -> Int { @y + @height }
+pub fn Area.has(self, cell: Cell) -> Bool { @x <= cell.x < @right() and @y <= cell.y < @bottom() }
+
 // The smallest area that holds all the cells.
 pub fn bounds(cells: [Cell]) -> Area {
   first = cells.first() else return Area { x: 0, y: 0, width: 0, height: 0 }
