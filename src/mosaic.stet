@@ -1,0 +1,105 @@
+// Decides where every counted tile goes: in a shadow, or in the goat.
+import ./coat
+import ./figures { Row }
+import ./goat { Goat }
+import ./grid { Area, Cell }
+import ./layout { Layout, Stall }
+import ./pose { Age }
+import ./rounding { Worth, counts_out, is_nearest }
+import ./shadow { Shadow }
+import ./tally { lost }
+
+// One row's share of the picture. `patch` is where its bitten tiles went.
+pub data Lot {
+  stall: Stall,
+  kept: List<Cell>,
+  bitten: List<Cell>,
+  patch: List<Cell>,
+  has_fringe: Bool,
+}
+
+// There's a lot for each row, in the table's order.
+pub data Mosaic { side: Int, clearing: Area, lots: List<Lot>, eye: Cell? }
+
+pub fn Mosaic.new(rows: [Row], worth: Worth) -> Mosaic {
+  claim result.lots.size == rows.size
+  claim every lot in result.lots { lot.patch.size == lot.bitten.size }
+  claim every i, lot in result.lots {
+    counts_out(lot.kept.size + lot.bitten.size, rows[i].before, worth)
+      and counts_out(lot.kept.size, min(rows[i].before, rows[i].after), worth)
+      and counts_out(lot.patch.size, lost(rows[i]), worth)
+  }
+
+  claim is_nearest(result.lots.sum(lot => lot.patch.size), rows.sum(row => lost(row)), worth)
+  claim every i in 0..rows.size {
+    every j in 0..rows.size {
+      if lost(rows[i]) > lost(rows[j]) { result.lots[i].patch.size >= result.lots[j].patch.size }
+    }
+  }
+
+  claim every i, lot in result.lots {
+    lot.has_fringe == (rows[i].after > rows[i].before)
+      and not (lot.has_fringe and lot.bitten.size > 0)
+  }
+
+  counts = tally.count_tiles(rows, worth)
+  shadows = counts.map(count => Size(count.shadow()))
+  bites = counts.map(count => count.bitten)
+  animal = Goat(Size(bites.sum()), age(bites.sum(), shadows.sum()))
+  plan = Layout(shadows, clearing_side(animal, shadows.sum()))
+  offset = offset_to_middle(animal, plan.clearing)
+  patches = coat.patches(animal.cells.map(cell => cell.plus(offset)), bites)
+
+  var lots = List<Lot>()
+  for at, row in rows {
+    stall = plan.stalls[at]
+    Shadow { kept, bitten } = Shadow(counts[at], stall.shadow, seed: at)
+    lots.push(Lot { stall, kept, bitten, patch: patches[at], has_fringe: row.grew() })
+  }
+
+  check_countable(lots, plan.side)
+  Mosaic {
+    side: plan.side,
+    clearing: plan.clearing,
+    lots,
+    eye: animal.eye.map(eye => eye.plus(offset)),
+  }
+}
+
+// A month is good up to the first of these losses, and terrible from the second.
+const good_percent = 5
+const terrible_percent = 45
+
+fn age(eaten: Int, offered: Int) -> Age {
+  if eaten == 0 { return 0.0 }
+  percent = 100.0 * F64(eaten) / F64(offered)
+  Age(((percent - F64(good_percent)) / F64(terrible_percent - good_percent)).clamp(0.0, 1.0))
+}
+
+// The clearing just fits a terrible month's goat, so that a kid looks lost in it. It only follows
+// the real goat if that's larger still.
+fn clearing_side(animal: Goat, offered: Int) -> Size {
+  beast = grid.bounds(Goat(Size(offered * terrible_percent / 100), 1.0).cells)
+  actual = grid.bounds(animal.cells)
+  Size(max(max(beast.width, beast.height), max(actual.width, actual.height)) + 2)
+}
+
+fn offset_to_middle(animal: Goat, clearing: Area) -> Cell {
+  body = grid.bounds(animal.cells)
+  Cell {
+    x: clearing.x + (clearing.width - body.width) / 2 - body.x,
+    y: clearing.y + (clearing.height - body.height) / 2 - body.y,
+  }
+}
+
+// The geometry isn't proved, so this stops a bug in it from giving a picture that miscounts.
+fn check_countable(lots: [Lot], side: Int) {
+  square = Area { x: 0, y: 0, width: side, height: side }
+  var taken = Set<Cell>()
+  for lot in lots {
+    for cell in lot.kept + lot.bitten + lot.patch {
+      if not square.has(cell) { panic("a tile is outside the square") }
+      if not taken.add(cell) { panic("two tiles share a cell") }
+    }
+  }
+}
