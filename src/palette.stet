@@ -1,0 +1,42 @@
+// The colors of the stones.
+import colors { Color }
+
+pub const white = hex("#fbf9f4")
+pub const grout = hex("#e2ddd2")
+pub const ink = hex("#2e2a2b")
+
+// None of these is near gold or white, which have meanings of their own.
+const tints = [
+  "#cf5336",  // terracotta
+  "#3a68b8",  // lapis
+  "#5c9a3f",  // olive
+  "#8b52a6",  // plum
+  "#1aa0a0",  // turquoise
+  "#e97fa8",  // rose
+  "#8a5c3a",  // umber
+  "#74b4e8",  // sky
+  "#9c2247",  // wine
+  "#1f6650",  // pine
+  "#f39352",  // apricot
+  "#727a88",  // slate
+]
+
+// A row's tint goes by its place in the table, so that it's the same from month to month.
+pub fn tint(row: Size) -> Color { hex(tints[row % tints.size]) }
+
+pub fn pale(color: Color) -> Color { mix(color, white, 0.84) }
+
+pub fn mix(from: Color, to: Color, share: F64) -> Color {
+  (l, a, b) = from.to_oklab()
+  (to_l, to_a, to_b) = to.to_oklab()
+  colors.oklab(l + (to_l - l) * share, a + (to_a - a) * share, b + (to_b - b) * share)
+}
+
+pub fn lighten(color: Color, change: F64) -> Color {
+  (l, a, b) = color.to_oklab()
+  colors.oklab(l + change, a, b)
+}
+
+fn hex(code: Str) -> Color {
+  colors.parse(code) else panic("the palette's colors are valid")
+}

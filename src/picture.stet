@@ -1,0 +1,57 @@
+// Draws the mosaic as SVG.
+import colors { Color }
+import markup
+import ./figures { Figures, Row }
+import ./grid { Cell }
+import ./mosaic { Lot, Mosaic }
+import ./palette
+import ./rounding { Worth }
+import ./stones { pitch }
+
+pub fn draw(figures: Figures, worth: Worth) -> Text {
+  square = Mosaic(figures.rows, worth)
+  size = square.side * pitch
+  stalls: List<Html> =
+    List.filled_by(square.lots.size, at => draw_stall(square.lots[at], figures.rows[at], at))
+  svg: Html = """
+    <svg xmlns="http://www.w3.org/2000/svg" viewBox="0 0 {size} {size}">
+    <rect width="{size}" height="{size}" fill="{palette.white}"/>
+    {stalls}
+    {draw_goat(square, figures.rows)}
+    </svg>
+
+    """
+  svg.xml()
+}
+
+fn draw_stall(lot: Lot, row: Row, at: Size) -> Html {
+  tint = palette.tint(at)
+  """
+    <g class="stall">
+    {stones.bed(lot.bitten, palette.mix(tint, palette.white, 0.68), 0.5)}
+    {stones.bed(lot.kept, palette.lighten(tint, -0.16), 0.5)}
+    {counted("kept", lot.kept, tint, "{row.name}, left")}
+    {counted("bitten", lot.bitten, palette.pale(tint), "{row.name}, bitten")}
+    </g>
+
+    """
+}
+
+fn draw_goat(square: Mosaic, rows: [Row]) -> Html {
+  patches: List<Html> = List.filled_by(rows.size, at => {
+    counted("patch", square.lots[at].patch, palette.tint(at), "{rows[at].name}, in the goat")
+  })
+
+  """
+    <g class="goat">
+    {stones.bed(square.lots.flat_map(lot => lot.patch), palette.ink, 2.5)}
+    {patches}
+    </g>
+    """
+}
+
+// A group of tiles that a reader can count. Pointing at it shows the answer.
+fn counted(kind: Literal, cells: [Cell], color: Color, label: Str) -> Html {
+  tiles: List<Html> = cells.map(cell => stones.tile(cell, color, 0.025))
+  "<g class='{kind}'><title>{label}: {cells.size.with_noun("tile", "tiles")}</title>{tiles}</g>\n"
+}

@@ -1,0 +1,31 @@
+// Draws single stones, each a little askew and off-shade, as if it were laid by hand.
+import colors { Color }
+import markup
+import random
+import ./grid { Cell }
+import ./palette
+
+// A cell's width in the SVG's units.
+pub const pitch = 10
+
+// Every tile in the picture is drawn here, and so has the same size. `mottle` is how far its
+// lightness may stray.
+pub fn tile(cell: Cell, color: Color, mottle: F64) -> Html {
+  var rng = random.stream(cell.x, cell.y)
+  fill = palette.lighten(color, mottle * (2.0 * rng.float() - 1.0))
+  turn = rng.between(-4, 4)
+  Cell { x, y } = center(cell)
+  place = "translate({x} {y})rotate({turn})"
+  "<rect x='-4.3' y='-4.3' width='8.6' height='8.6' rx='1' fill='{fill}' transform='{place}'/>"
+}
+
+pub fn center(cell: Cell) -> Cell {
+  Cell { x: cell.x * pitch + pitch / 2, y: cell.y * pitch + pitch / 2 }
+}
+
+// The grout that these cells' tiles are set in. It spreads beyond them by half of `rim`.
+pub fn bed(cells: [Cell], color: Color, rim: F64) -> Html {
+  outline =
+    cells.map(cell => "M{cell.x * pitch} {cell.y * pitch}h{pitch}v{pitch}h-{pitch}z").join("")
+  "<path d='{outline}' fill='{color}' stroke='{color}' stroke-width='{rim}' stroke-linejoin='round'/>"
+}
