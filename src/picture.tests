@@ -1,0 +1,73 @@
+// These tests are the patient reader, who has only the SVG and counts what's in it.
+import ./amount
+import ./figures
+
+data Tile { x: Int, y: Int, size: Text, color: Color }
+
+fn attribute(tag: Str, name: Str) -> Text {
+  (_, some(rest)) = tag.cut_text(" {name}='") else panic("there's no {name}")
+  rest.cut('\'').0
+}
+
+fn read_tile(tag: Str) -> Tile {
+  (x, some(y)) = attribute(tag, "transform").trim_prefix("translate(").cut(')').0.cut(' ')
+    else panic("a tile has a place")
+  Tile {
+    x: x.to_int() else panic("x is a number"),
+    y: y.to_int() else panic("y is a number"),
+    size: "{attribute(tag, "width")} by {attribute(tag, "height")}",
+    color: colors.parse(attribute(tag, "fill")) else panic("a tile has a color"),
+  }
+}
+
+// Returns the tiles in each group of this class.
+fn groups(svg: Str, class: Str) -> List<List<Tile>> {
+  svg.split_text("<g class='{class}'>").list()[1..].map(rest => {
+    rest.cut_text("</g>").0.split_text("<rect").list()[1..].map(tag => read_tile(tag))
+  })
+}
+
+fn is_same_tint(first: Color, second: Color) -> Bool {
+  (l, a, b) = first.to_oklab()
+  (other_l, other_a, other_b) = second.to_oklab()
+  (l - other_l).abs() < 0.06 and (a - other_a).hypot(b - other_b) < 0.015
+}
+
+fn svg_of(table_text: Str, worth: Int = 1) -> Text {
+  draw(figures.parse(table_text), Worth(amount.one * worth))
+}
+
+type Few = Int where 0 <= it <= 60
+type Pairs = List<(Few, Few)> where 1 <= it.size <= 6
+
+test "counting the picture's tiles gives back the table" (pairs: Pairs) {
+  svg = svg_of(pairs.map(((before, after)) => "row,{before},{after}\n").join(""))
+  kept = groups(svg, "kept")
+  bitten = groups(svg, "bitten")
+  patches = groups(svg, "patch")
+  expect kept.map(tiles => tiles.size) == pairs.map(((before, after)) => Int(min(before, after)))
+  expect bitten.map(tiles => tiles.size) == pairs.map(((before, after)) => max(before - after, 0))
+  expect patches.map(tiles => tiles.size) == bitten.map(tiles => tiles.size)
+
+  tiles = (kept + bitten + patches).flat_map(group => group)
+  expect tiles.all(tile => tile.size == tiles[0].size)
+  expect Set.of(tiles.map(tile => (tile.x / 10, tile.y / 10))).size == tiles.size
+}
+
+test "each patch has its own shadow's tint and no other, and bites are pale" {
+  svg = svg_of("row,8,4\n".repeat(12))
+  for i, patch in groups(svg, "patch") {
+    for j, shadow in groups(svg, "kept") {
+      expect patch.all(
+        tile => shadow.all(other => is_same_tint(tile.color, other.color) == (i == j))
+      )
+    }
+  }
+
+  expect groups(svg, "bitten").all(bite => bite.all(tile => tile.color.to_oklab().0 > 0.85))
+}
+
+test "a name can't break the picture or add to it" {
+  svg = svg_of("</title><script>&\u{1},2,1")
+  expect svg.contains("&lt;script&gt;&amp;") and not svg.contains("<script") and not svg.has(1)
+}
