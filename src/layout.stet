@@ -75,7 +75,7 @@ fn Style.plot(self, row: Int, tiles: Size, columns: Int) -> Plot {
 // A shadow is about twice as wide as it's deep, but gives a little to fit the area.
 fn Style.plot_within(self, row: Int, tiles: Size, area: Area) -> Plot? {
   natural = max((tiles * 9 / 5).isqrt().round_up(width_step), @narrowest)
-  widest = (area.width - 2 * @margin) / width_step * width_step
+  widest = min(area.width - 2 * @margin, natural * 3 / 2) / width_step * width_step
   if widest < max(natural * 2 / 3, @narrowest) { return none }
   for columns in min(natural, widest)..=widest by width_step {
     plot = @plot(row, tiles, columns)

@@ -3,6 +3,7 @@ import colors { Color }
 
 pub const white = hex("#fbf9f4")
 pub const grout = hex("#e2ddd2")
+pub const gold = hex("#f0c030")
 pub const ink = hex("#2e2a2b")
 
 // None of these is near gold or white, which have meanings of their own.

@@ -1,8 +1,11 @@
 // Draws the mosaic as SVG.
 import colors { Color }
 import markup
+import ./amount { Amount }
+import ./awning
 import ./figures { Figures, Row }
-import ./grid { Cell }
+import ./grid { Area, Cell }
+import ./lettering { Line }
 import ./mosaic { Lot, Mosaic }
 import ./palette
 import ./rounding { Worth }
@@ -14,7 +17,8 @@ pub fn draw(figures: Figures, worth: Worth) -> Text {
   stalls: List<Html> =
     List.filled_by(square.lots.size, at => draw_stall(square.lots[at], figures.rows[at], at))
   svg: Html = """
-    <svg xmlns="http://www.w3.org/2000/svg" viewBox="0 0 {size} {size}">
+    <svg xmlns="http://www.w3.org/2000/svg" viewBox="0 0 {size} {size}"
+      font-family="{lettering.font}" text-anchor="middle">
     <rect width="{size}" height="{size}" fill="{palette.white}"/>
     {stalls}
     {draw_goat(square, figures.rows)}
@@ -26,8 +30,18 @@ pub fn draw(figures: Figures, worth: Worth) -> Text {
 
 fn draw_stall(lot: Lot, row: Row, at: Size) -> Html {
   tint = palette.tint(at)
+  fringe: Html = if lot.has_fringe {
+    awning.fringe(lot.stall.shadow, lot.kept, lot.stall.fringe.height)
+  } else {
+    ""
+  }
+
   """
     <g class="stall">
+    <title>{row.name}: {change(row)}</title>
+    {draw_sign(lot.stall.sign, row)}
+    {awning.draw(lot.stall.awning, tint, lot.has_fringe)}
+    {fringe}
     {stones.bed(lot.bitten, palette.mix(tint, palette.white, 0.68), 0.5)}
     {stones.bed(lot.kept, palette.lighten(tint, -0.16), 0.5)}
     {counted("kept", lot.kept, tint, "{row.name}, left")}
@@ -35,6 +49,29 @@ fn draw_stall(lot: Lot, row: Row, at: Size) -> Html {
     </g>
 
     """
+}
+
+fn draw_sign(sign: Area, row: Row) -> Html {
+  height = F64(sign.height * pitch)
+  name = Line {
+    middle: F64((sign.x + sign.right()) * pitch) / 2.0,
+    baseline: F64(sign.y * pitch) + 0.45 * height,
+    width: F64(sign.width * pitch),
+    size: 0.5 * height,
+  }
+
+  amounts = Line { ..name, baseline: name.baseline + 0.43 * height, size: 0.38 * height }
+  "{name.carve(name.shorten(row.name), palette.ink, is_bold: true)}{amounts.carve(change(row), palette.ink)}"
+}
+
+// The row's own figures, which are never rounded.
+fn change(row: Row) -> Text {
+  both = "{amount.show(row.before)} → {amount.show(row.after)}"
+  if row.grew() {
+    return "{both} (+{amount.show(Amount(row.after - row.before))})"
+  }
+
+  if row.loss() > 0 { "{both} (−{amount.show(row.loss())})" } else { both }
 }
 
 fn draw_goat(square: Mosaic, rows: [Row]) -> Html {

@@ -71,3 +71,13 @@ test "a name can't break the picture or add to it" {
   svg = svg_of("</title><script>&\u{1},2,1")
   expect svg.contains("&lt;script&gt;&amp;") and not svg.contains("<script") and not svg.has(1)
 }
+
+test "each row has an awning and a sign, and a fringe just if it grew" {
+  stalls = svg_of("up,4,9\nlevel,4,4\ndown,4,1\nnew,0,3\nbarely,4,4.01")
+    .split_text(`<g class="stall">`)
+    .list()[1..]
+  expect stalls.all(stall => stall.count("class='awning'") == 1)
+  expect stalls.map(stall => stall.contains("class='fringe'")) == [true, false, false, true, true]
+  expect stalls[0].contains(">up</text>") and stalls[0].contains(">4 → 9 (+5)</text>")
+  expect stalls[1].contains(">4 → 4</text>") and stalls[2].contains(">4 → 1 (−3)</text>")
+}

@@ -18,8 +18,16 @@ pub fn Shadow.new(count: Count, area: Area, seed: Int) -> Shadow {
     Cell { x: area.x + indent + i % area.width, y: area.y + line }
   })
 
-  bites = place_bites(count.bitten, area, seed)
-  cells.sort_by(cell => bites.map(bite => bite.reach(cell)).min() else panic("there's a bite"))
+  // Bites that grew much wider than their spacing would merge into one smooth edge. So for a heavy
+  // loss, whole lines go first, and the bites are taken from the edge that they leave.
+  mouthfuls = (count.bitten / tiles_per_bite).clamp(1, min(max_bites, 1 + area.width / 13))
+  in_arches = area.width * area.width / (3 * mouthfuls)
+  left = Area { ..area, height: area.height - max(count.bitten - in_arches, 0) / area.width }
+  bites = place_bites(mouthfuls, left, seed)
+  cells.sort_by(cell => {
+    (left.has(cell), bites.map(bite => bite.reach(cell)).min() else panic("there's a bite"))
+  })
+
   kept = cells.split_off(count.bitten)
   Shadow { kept, bitten: cells }
 }
@@ -33,22 +41,17 @@ fn Bite.reach(self, cell: Cell) -> F64 {
 
 // A bite needs about this many tiles to look round.
 const tiles_per_bite = 14
-const max_bites = 5
+const max_bites = 7
 
-// Spreads the bites along the edge that the goat can reach: down the lower half of the left side,
-// across the bottom, and back up the right.
-fn place_bites(bitten: Size, area: Area, seed: Int) -> List<Bite> {
+// Spreads the bites along the bottom of the area.
+fn place_bites(count: Int, area: Area, seed: Int) -> List<Bite> {
   var rng = random.new(seed)
-  width = F64(area.width)
-  side = F64(area.height) / 2.0
-  count = (bitten / tiles_per_bite).clamp(1, min(max_bites, 1 + area.width / 5))
   List.filled_by(count, i => {
-    along = (F64(i) + 0.25 + 0.5 * rng.float()) / F64(count) * (width + 2.0 * side) - side
-    x = along.clamp(0.0, width)
+    share = (F64(i) + 0.35 + 0.3 * rng.float()) / F64(count)
     Bite {
-      x: F64(area.x) + x,
-      y: F64(area.y + area.height) - (along - x).abs(),
-      rate: 1.0 + 0.45 * rng.float(),
+      x: F64(area.x) + share * F64(area.width),
+      y: F64(area.bottom()),
+      rate: 1.0 + 0.4 * rng.float(),
     }
   })
 }

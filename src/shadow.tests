@@ -11,8 +11,30 @@ fn sketch(shadow: Shadow, area: Area) -> List<Text> {
 
 test "a small loss is one round bite from the edge" {
   area = Area { x: 3, y: 7, width: 10, height: 6 }
-  expect sketch(Shadow(Count { kept: 42, bitten: 14 }, area, 1), area)
-    == ["##########", "##########", "##########", "#####oooo#", "####ooooo#", "..#ooooo.."]
+  expect sketch(Shadow(Count { kept: 42, bitten: 14 }, area, 1), area) == [
+    "##########",
+    "##########",
+    "##########",
+    "####oooo##",
+    "###ooooo##",
+    "..#ooooo..",
+  ]
+}
+
+test "a heavy loss still leaves a scalloped edge" {
+  area = Area { x: 0, y: 0, width: 20, height: 10 }
+  expect sketch(Shadow(Count { kept: 60, bitten: 140 }, area, 1), area) == [
+    "####################",
+    "####################",
+    "###ooooo#####oooo###",
+    "##ooooooo###ooooooo#",
+    "#ooooooooo#ooooooooo",
+    "#ooooooooooooooooooo",
+    "oooooooooooooooooooo",
+    "oooooooooooooooooooo",
+    "oooooooooooooooooooo",
+    "oooooooooooooooooooo",
+  ]
 }
 
 test "biting moves no tile, and every tile stays in the area" (kept: u8, bitten: u8, seed: Int) {

@@ -1,0 +1,51 @@
+// Sets lines of text so that they fit the stone that they're carved in.
+import colors { Color }
+import markup
+import unicode
+
+pub const font = "Georgia, 'Times New Roman', serif"
+
+// A place for one line, in the SVG's units. `size` is that of letters which need no shrinking.
+pub data Line { middle: F64, baseline: F64, width: F64, size: F64 }
+
+// Shrinks the letters as far as it takes, so that no figure is ever cut short.
+pub fn Line.carve(self, text: Str, color: Color, is_bold: Bool = false) -> Html {
+  size = min(@size, @width / max(ems(text), 1.0))
+  weight = if is_bold { 700 } else { 400 }
+  x = @middle.to_fixed(1)
+  y = @baseline.to_fixed(1)
+  "<text x='{x}' y='{y}' font-size='{size.to_fixed(2)}' font-weight='{weight}' fill='{color}'>{text}</text>"
+}
+
+// Cuts a name short if it would have to shrink to less than half its size.
+pub fn Line.shorten(self, name: Str) -> Text {
+  unicode.truncate(
+    name,
+    (2.0 * @width / @size / usual_ems).to_int() else panic("lines have a size"),
+  )
+}
+
+const usual_ems = 0.56
+
+// The viewer chooses the font, so this is a generous guess at the text's width.
+fn ems(text: Str) -> F64 {
+  var total = 0.0
+  for c in text.chars {
+    total += match c {
+      ' ' | ',' | '.' | 'i' | 'l' => 0.33
+      'M' | 'W' | 'm' | 'w' | '→' | '…' => 1.05
+      'A'..='Z' => 0.76
+      else => usual_ems * F64(unicode.char_width(c))
+    }
+  }
+
+  total
+}
+
+test "a long line shrinks, and only a very long name is cut" {
+  line = Line { middle: 50.0, baseline: 10.0, width: 56.0, size: 10.0 }
+  expect line.carve("Rye", colors.rgb(0, 0, 0)).text().contains("font-size='10.00'")
+  expect line.carve("0".repeat(20), colors.rgb(0, 0, 0)).text().contains("font-size='5.00'")
+  expect line.shorten("Pain au chocolat") == "Pain au chocolat"
+  expect line.shorten("Pain au chocolat aux amandes").ends_with("…")
+}
