@@ -25,6 +25,10 @@ pub fn Area.right(self) -> Int { @x + @width }
 pub fn Area.bottom(self) -> Int { @y + @height }
 pub fn Area.has(self, cell: Cell) -> Bool { @x <= cell.x < @right() and @y <= cell.y < @bottom() }
 
+pub fn Area.cells(self) -> List<Cell> {
+  List.filled_by(@width * @height, i => Cell { x: @x + i % @width, y: @y + i / @width })
+}
+
 // The smallest area that holds all the cells.
 pub fn bounds(cells: [Cell]) -> Area {
   first = cells.first() else return Area { x: 0, y: 0, width: 0, height: 0 }

@@ -88,7 +88,7 @@ fn Style.plot_within(self, row: Int, tiles: Size, area: Area) -> Plot? {
 fn Style.stall(self, plot: Plot, left: Int, top: Int) -> Stall {
   sign = Area {
     x: left + @margin,
-    y: top + @margin,
+    y: top + @margin / 2,
     width: plot.width - 2 * @margin,
     height: @sign,
   }

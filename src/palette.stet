@@ -1,9 +1,12 @@
 // The colors of the stones.
 import colors { Color }
 
-pub const white = hex("#fbf9f4")
-pub const grout = hex("#e2ddd2")
+pub const white = hex("#fcfaf6")
+pub const grout = hex("#e6e2d8")
 pub const gold = hex("#f0c030")
+pub const marble = hex("#f1eadb")
+pub const basalt = hex("#37353a")
+pub const dark_grout = hex("#a39c90")
 pub const ink = hex("#2e2a2b")
 
 // None of these is near gold or white, which have meanings of their own.

@@ -8,18 +8,22 @@ import ./grid { Area, Cell }
 import ./lettering { Line }
 import ./mosaic { Lot, Mosaic }
 import ./palette
+import ./paving { Border }
 import ./rounding { Worth }
 import ./stones { pitch }
 
 pub fn draw(figures: Figures, worth: Worth) -> Text {
   square = Mosaic(figures.rows, worth)
-  size = square.side * pitch
+  border = Border.around(square.side)
+  margin = F64(border.thickness * pitch) * border.scale
+  size = F64(square.side * pitch) + 2.0 * margin
   stalls: List<Html> =
     List.filled_by(square.lots.size, at => draw_stall(square.lots[at], figures.rows[at], at))
   svg: Html = """
-    <svg xmlns="http://www.w3.org/2000/svg" viewBox="0 0 {size} {size}"
+    <svg xmlns="http://www.w3.org/2000/svg" viewBox="{-margin} {-margin} {size} {size}"
       font-family="{lettering.font}" text-anchor="middle">
-    <rect width="{size}" height="{size}" fill="{palette.white}"/>
+    <g class="border" transform="scale({border.scale})">{border.draw()}</g>
+    {paving.square(square.side)}
     {stalls}
     {draw_goat(square, figures.rows)}
     </svg>

@@ -2,7 +2,7 @@
 import colors { Color }
 import markup
 import random
-import ./grid { Cell }
+import ./grid { Area, Cell }
 import ./palette
 
 // A cell's width in the SVG's units.
@@ -28,4 +28,11 @@ pub fn bed(cells: [Cell], color: Color, rim: F64) -> Html {
   outline =
     cells.map(cell => "M{cell.x * pitch} {cell.y * pitch}h{pitch}v{pitch}h-{pitch}z").join("")
   "<path d='{outline}' fill='{color}' stroke='{color}' stroke-width='{rim}' stroke-linejoin='round'/>"
+}
+
+// One plain stone that covers the area.
+pub fn slab(area: Area, color: Color) -> Html {
+  width = area.width * pitch
+  height = area.height * pitch
+  "<rect x='{area.x * pitch}' y='{area.y * pitch}' width='{width}' height='{height}' fill='{color}'/>"
 }
