@@ -1,20 +1,33 @@
 // Sets lines of text so that they fit the stone that they're carved in.
-import colors { Color }
 import markup
 import unicode
+import ./grid { Area }
+import ./palette
+import ./stones { pitch }
 
 pub const font = "Georgia, 'Times New Roman', serif"
 
 // A place for one line, in the SVG's units. `size` is that of letters which need no shrinking.
-pub data Line { middle: F64, baseline: F64, width: F64, size: F64 }
+pub type Line { middle: F64, baseline: F64, width: F64, size: F64 }
+
+// The baseline and the size are shares of the area's height.
+pub fn Line.within(area: Area, baseline: F64, size: F64) -> Line {
+  height = F64(area.height * pitch)
+  Line {
+    middle: F64((area.x + area.right()) * pitch) / 2.0,
+    baseline: F64(area.y * pitch) + baseline * height,
+    width: F64(area.width * pitch),
+    size: size * height,
+  }
+}
 
 // Shrinks the letters as far as it takes, so that no figure is ever cut short.
-pub fn Line.carve(self, text: Str, color: Color, is_bold: Bool = false) -> Html {
+pub fn Line.carve(self, text: Str, is_bold: Bool = false) -> Html {
   size = min(@size, @width / max(ems(text), 1.0))
   weight = if is_bold { 700 } else { 400 }
   x = @middle.to_fixed(1)
   y = @baseline.to_fixed(1)
-  "<text x='{x}' y='{y}' font-size='{size.to_fixed(2)}' font-weight='{weight}' fill='{color}'>{text}</text>"
+  "<text x='{x}' y='{y}' font-size='{size.to_fixed(2)}' font-weight='{weight}' fill='{palette.ink}'>{text}</text>"
 }
 
 // Cuts a name short if it would have to shrink to less than half its size.
@@ -44,8 +57,8 @@ fn ems(text: Str) -> F64 {
 
 test "a long line shrinks, and only a very long name is cut" {
   line = Line { middle: 50.0, baseline: 10.0, width: 56.0, size: 10.0 }
-  expect line.carve("Rye", colors.rgb(0, 0, 0)).text().contains("font-size='10.00'")
-  expect line.carve("0".repeat(20), colors.rgb(0, 0, 0)).text().contains("font-size='5.00'")
+  expect line.carve("Rye").text().contains("font-size='10.00'")
+  expect line.carve("0".repeat(20)).text().contains("font-size='5.00'")
   expect line.shorten("Pain au chocolat") == "Pain au chocolat"
   expect line.shorten("Pain au chocolat aux amandes").ends_with("…")
 }

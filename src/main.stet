@@ -8,9 +8,10 @@ import ./tally
 
 // Draws a CSV of names, before and after figures as an SVG mosaic of bitten shadows and a goat.
 data Options {
-  file: cli.FileOrDash?,  // the table, or else standard input
-  out: cli.File?,         // save the picture here, in place of printing it
-  header: Bool,           // the first row is a header, even if it looks like figures
+  file: cli.FileOrDash?,              // the table, or else standard input
+  out: cli.File?,                     // save the picture here, in place of printing it
+  title: Text = picture.usual_title,  // the words at the top
+  header: Bool,                       // the first row is a header, even if it looks like figures
 }
 
 Options is cli.Cli { file as "TABLE", out as "-o --out FILE" }
@@ -42,7 +43,7 @@ fn run(options: Options) {
     fail Failure { exit: :bad_table, message: e.message }
   }
 
-  svg = picture.draw(parsed, tally.choose_worth(parsed.rows))
+  svg = picture.draw(parsed, tally.choose_worth(parsed.rows), options.title)
   io.save_or_print(out, add => add(svg)) catch e {
     fail Failure { exit: :lost_output, message: "couldn't write the picture: {e}" }
   }

@@ -23,6 +23,17 @@ test "a file or standard input gives the same picture, printed or saved" with sc
   })
 }
 
+test "the border has the title, the verdict, a tile's worth and the rounding" with scenarios {
+  with_tool(() => {
+    svg = run_command("--title March", input: "loaf,baked,sold\nRye,9000,8899\nBun,6,8").stdout
+    expect svg.contains(">March</text>")
+    expect svg.contains(">The goat ate 101 of 9,006. Main cause: Rye (101).</text>")
+    expect svg.contains(">One tile is worth 2. The goat is 51 tiles, each bitten from a shadow.<")
+    expect svg.contains("by less than one tile. The goat is 1 over the true loss.</text>")
+    expect svg.contains(">Signs read baked → sold. A gold fringe marks growth.</text>")
+  })
+}
+
 test "--header skips a row of years" with scenarios {
   with_tool(() => {
     expect not run_command("--header", input: "year,2025,2026\nRye,3,1").stdout.contains("year")

@@ -5,6 +5,7 @@ import ./amount { Amount }
 import ./awning
 import ./figures { Figures, Row }
 import ./grid { Area, Cell }
+import ./inscription
 import ./lettering { Line }
 import ./mosaic { Lot, Mosaic }
 import ./palette
@@ -12,8 +13,11 @@ import ./paving { Border }
 import ./rounding { Worth }
 import ./stones { pitch }
 
-pub fn draw(figures: Figures, worth: Worth) -> Text {
+pub const usual_title = "What the Goat Ate"
+
+pub fn draw(figures: Figures, worth: Worth, title: Str = usual_title) -> Text {
   square = Mosaic(figures.rows, worth)
+  goat_tiles = square.lots.sum(lot => lot.patch.size)
   border = Border.around(square.side)
   margin = F64(border.thickness * pitch) * border.scale
   size = F64(square.side * pitch) + 2.0 * margin
@@ -22,7 +26,11 @@ pub fn draw(figures: Figures, worth: Worth) -> Text {
   svg: Html = """
     <svg xmlns="http://www.w3.org/2000/svg" viewBox="{-margin} {-margin} {size} {size}"
       font-family="{lettering.font}" text-anchor="middle">
-    <g class="border" transform="scale({border.scale})">{border.draw()}</g>
+    <title>{title}</title>
+    <g class="border" transform="scale({border.scale})">
+    {border.draw()}
+    {draw_inscriptions(border, figures, worth, title, goat_tiles)}
+    </g>
     {paving.square(square.side)}
     {stalls}
     {draw_goat(square, figures.rows)}
@@ -30,6 +38,25 @@ pub fn draw(figures: Figures, worth: Worth) -> Text {
 
     """
   svg.xml()
+}
+
+fn draw_inscriptions(
+  border: Border,
+  figures: Figures,
+  worth: Worth,
+  title: Str,
+  goat_tiles: Int,
+) -> Html {
+  (top, bottom) = border.slabs()
+  heading = Line.within(top, baseline: 0.52, size: 0.5)
+  rounding_note = inscription.rounding_line(figures.rows, worth, goat_tiles)
+  """
+    {heading.carve(title, is_bold: true)}
+    {Line.within(top, 0.87, 0.26).carve(inscription.verdict(figures.rows))}
+    {Line.within(bottom, 0.34, 0.28).carve(inscription.worth_line(worth, goat_tiles), is_bold: true)}
+    {Line.within(bottom, 0.62, 0.22).carve(rounding_note)}
+    {Line.within(bottom, 0.88, 0.22).carve(inscription.key(figures))}
+    """
 }
 
 fn draw_stall(lot: Lot, row: Row, at: Size) -> Html {
@@ -56,16 +83,11 @@ fn draw_stall(lot: Lot, row: Row, at: Size) -> Html {
 }
 
 fn draw_sign(sign: Area, row: Row) -> Html {
-  height = F64(sign.height * pitch)
-  name = Line {
-    middle: F64((sign.x + sign.right()) * pitch) / 2.0,
-    baseline: F64(sign.y * pitch) + 0.45 * height,
-    width: F64(sign.width * pitch),
-    size: 0.5 * height,
-  }
-
-  amounts = Line { ..name, baseline: name.baseline + 0.43 * height, size: 0.38 * height }
-  "{name.carve(name.shorten(row.name), palette.ink, is_bold: true)}{amounts.carve(change(row), palette.ink)}"
+  name = Line.within(sign, baseline: 0.45, size: 0.5)
+  """
+    {name.carve(name.shorten(row.name), is_bold: true)}
+    {Line.within(sign, baseline: 0.88, size: 0.38).carve(change(row))}
+    """
 }
 
 // The row's own figures, which are never rounded.
