@@ -2,19 +2,24 @@
 import cli
 import io
 import system
-import ./figures
+import ./amount
+import ./figures { Row }
 import ./picture
+import ./rounding { Worth }
 import ./tally
 
 // Draws a CSV of names, before and after figures as an SVG mosaic of bitten shadows and a goat.
 data Options {
   file: cli.FileOrDash?,              // the table, or else standard input
   out: cli.File?,                     // save the picture here, in place of printing it
+  tile: Text?,                        // what one tile is worth, such as 5 or 0.25
   title: Text = picture.usual_title,  // the words at the top
   header: Bool,                       // the first row is a header, even if it looks like figures
 }
 
-Options is cli.Cli { file as "TABLE", out as "-o --out FILE" }
+Options is cli.Cli {
+  file as "TABLE", out as "-o --out FILE", tile as "--tile WORTH"
+}
 
 table Exit    | code: u8 {
   bad_table   | 1
@@ -33,6 +38,20 @@ fn read_table(path: Path?, out: Path?) -> Text {
     else fail Failure { exit: :bad_table, message: "the table isn't UTF-8 text" }
 }
 
+fn requested_worth(tile: Str, rows: [Row]) -> Worth {
+  asked = amount.parse(tile) catch problem {
+    fail Failure { exit: :bad_request, message: "--tile {problem.message}" }
+  }
+
+  worth = Worth.of(asked) else fail Failure { exit: :bad_request, message: "--tile can't be 0" }
+  if not tally.fits(rows, worth, tally.max_tiles) {
+    message = "--tile {tile} would take more than {tally.max_tiles.with_commas()} tiles"
+    fail Failure { exit: :bad_request, message }
+  }
+
+  worth
+}
+
 fn run(options: Options) {
   out = options.out?.path()
   text = read_table(options.file?.path(), out) catch io.Error(e) {
@@ -43,7 +62,12 @@ fn run(options: Options) {
     fail Failure { exit: :bad_table, message: e.message }
   }
 
-  svg = picture.draw(parsed, tally.choose_worth(parsed.rows), options.title)
+  worth = match options.tile {
+    some(tile) => requested_worth(tile, parsed.rows)
+    none => tally.choose_worth(parsed.rows)
+  }
+
+  svg = picture.draw(parsed, worth, options.title)
   io.save_or_print(out, add => add(svg)) catch e {
     fail Failure { exit: :lost_output, message: "couldn't write the picture: {e}" }
   }

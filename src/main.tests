@@ -34,6 +34,18 @@ test "the border has the title, the verdict, a tile's worth and the rounding" wi
   })
 }
 
+test "--tile sets a tile's worth, if that can be drawn" with scenarios {
+  with_tool(() => {
+    svg = run_command("in.csv --tile 0.5").stdout
+    expect svg.contains("One tile is worth 0.5.") and svg.contains("Rye, in the goat: 10 tiles")
+    expect run_command("in.csv --tile 1000000000000000000").stdout.contains("too little for a goat")
+    expect run_command("in.csv --tile 0") == refusal(2, "--tile can't be 0")
+    expect run_command("in.csv --tile -1") == refusal(2, "--tile is negative")
+    expect run_command("in.csv --tile 0.00001")
+      == refusal(2, "--tile 0.00001 would take more than 1,000,000 tiles")
+  })
+}
+
 test "--header skips a row of years" with scenarios {
   with_tool(() => {
     expect not run_command("--header", input: "year,2025,2026\nRye,3,1").stdout.contains("year")
