@@ -7,6 +7,7 @@ pub const gold = hex("#f0c030")
 pub const marble = hex("#f1eadb")
 pub const basalt = hex("#37353a")
 pub const dark_grout = hex("#a39c90")
+pub const dust = hex("#c4baa8")
 pub const ink = hex("#2e2a2b")
 
 // None of these is near gold or white, which have meanings of their own.
@@ -28,7 +29,7 @@ const tints = [
 // A row's tint goes by its place in the table, so that it's the same from month to month.
 pub fn tint(row: Size) -> Color { hex(tints[row % tints.size]) }
 
-pub fn pale(color: Color) -> Color { mix(color, white, 0.84) }
+pub fn pale(color: Color) -> Color { mix(color, white, 0.85) }
 
 pub fn mix(from: Color, to: Color, share: F64) -> Color {
   (l, a, b) = from.to_oklab()

@@ -25,7 +25,7 @@ const max_border_side = 150
 
 pub fn Border.around(square_side: Int) -> Border {
   side = min(square_side, max_border_side)
-  Border { side, thickness: 4 + side / 20, scale: F64(square_side) / F64(side) }
+  Border { side, thickness: if side < 80 { 7 } else { 9 }, scale: F64(square_side) / F64(side) }
 }
 
 // The blank slabs that are set into the top and the bottom, for inscriptions.
@@ -57,16 +57,14 @@ fn Border.is_dark(self, cell: Cell) -> Bool {
   depth = @depth(cell)
   if depth == 0 or depth == @thickness - 1 { return true }
 
-  // These are in half stones, so as to measure from a middle that may fall between two.
-  off_center = (2 * @beyond(cell.x) - @thickness + 1).abs()
+  middle = @thickness / 2
+  off_center = (@beyond(cell.x) - middle).abs()
   if @beyond(cell.y) >= 0 {
-    return max(off_center, (2 * @beyond(cell.y) - @thickness + 1).abs()) / 2 % 2
-      == (@thickness - 1) / 2 % 2
+    return max(off_center, (@beyond(cell.y) - middle).abs()) % 2 == middle % 2
   }
 
-  link = @thickness - 1
-  along = (2 * (@beyond(cell.y).abs() % link) - link).abs()
-  (off_center + along + 1) / 2 % 4 < 2
+  along = (@beyond(cell.y).abs() % (2 * middle) - middle).abs()
+  off_center + along == 0 or middle - 1 <= off_center + along <= middle
 }
 
 test "the border frames the square, and is the same from either side" {

@@ -12,6 +12,7 @@ import ./palette
 import ./paving { Border }
 import ./rounding { Worth }
 import ./stones { pitch }
+import ./traces
 
 pub const usual_title = "What the Goat Ate"
 
@@ -73,10 +74,10 @@ fn draw_stall(lot: Lot, row: Row, at: Size) -> Html {
     {draw_sign(lot.stall.sign, row)}
     {awning.draw(lot.stall.awning, tint, lot.has_fringe)}
     {fringe}
-    {stones.bed(lot.bitten, palette.mix(tint, palette.white, 0.68), 0.5)}
-    {stones.bed(lot.kept, palette.lighten(tint, -0.16), 0.5)}
+    {stones.bed(lot.kept + lot.bitten, palette.mix(tint, palette.white, 0.55), 0.5)}
     {counted("kept", lot.kept, tint, "{row.name}, left")}
     {counted("bitten", lot.bitten, palette.pale(tint), "{row.name}, bitten")}
+    {traces.tooth_marks(lot.kept, lot.bitten, palette.pale(tint))}
     </g>
 
     """
@@ -105,10 +106,14 @@ fn draw_goat(square: Mosaic, rows: [Row]) -> Html {
     counted("patch", square.lots[at].patch, palette.tint(at), "{rows[at].name}, in the goat")
   })
 
+  body = square.lots.flat_map(lot => lot.patch)
+  eye: Html = if square.eye is some(cell) { traces.eye(cell) } else { "" }
   """
+    {traces.hoofprints(square.clearing, body)}
     <g class="goat">
-    {stones.bed(square.lots.flat_map(lot => lot.patch), palette.ink, 2.5)}
+    {stones.bed(body, palette.ink, 2.5)}
     {patches}
+    {eye}
     </g>
     """
 }

@@ -81,3 +81,14 @@ test "each row has an awning and a sign, and a fringe just if it grew" {
   expect stalls[0].contains(">up</text>") and stalls[0].contains(">4 → 9 (+5)</text>")
   expect stalls[1].contains(">4 → 4</text>") and stalls[2].contains(">4 → 1 (−3)</text>")
 }
+
+test "only a goat that ate leaves tooth marks and hoofprints" {
+  fed = svg_of("a,60,50")
+  expect fed.contains(`class="eye"`)
+    and fed.contains("hoofprints")
+    and fed.contains("class='teeth' d='M")
+
+  unfed = svg_of("a,60,60")
+  expect not unfed.contains(`class="eye"`) and not unfed.contains("hoofprints")
+  expect not unfed.contains("class='teeth' d='M")
+}
