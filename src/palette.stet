@@ -29,6 +29,22 @@ const tints = [
 // A row's tint goes by its place in the table, so that it's the same from month to month.
 pub fn tint(row: Size) -> Color { hex(tints[row % tints.size]) }
 
+// Once the tints have run out, each further round of them has a mark scratched on its tiles. These
+// are path commands that start at a tile's middle.
+const marks = [
+  "m-0.6 0a0.6 0.6 0 0 0 1.2 0a0.6 0.6 0 0 0 -1.2 0",
+  "m-2 0h4",
+  "m0 -2v4",
+  "m-1.7 1.7l3.4 -3.4",
+  "m-1.7 -1.7l3.4 3.4",
+  "m-2 0h4m-2 -2v4",
+  "m-1.7 1.7l3.4 -3.4m-3.4 0l3.4 3.4",
+  "m-2 0a2 2 0 0 0 4 0a2 2 0 0 0 -4 0",
+  "m-2 1l2 -2.5l2 2.5",
+]
+
+pub fn mark(row: Size) -> Str? { marks.get(row / tints.size % (marks.size + 1) - 1) }
+
 pub fn pale(color: Color) -> Color { mix(color, white, 0.85) }
 
 pub fn mix(from: Color, to: Color, share: F64) -> Color {
@@ -44,4 +60,8 @@ pub fn lighten(color: Color, change: F64) -> Color {
 
 fn hex(code: Str) -> Color {
   colors.parse(code) else panic("the palette's colors are valid")
+}
+
+test "the first 120 rows all look different" {
+  expect Set.of(List.filled_by(120, row => "{tint(row)} {mark(row) else "plain"}")).size == 120
 }

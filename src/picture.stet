@@ -76,7 +76,9 @@ fn draw_stall(lot: Lot, row: Row, at: Size) -> Html {
     {fringe}
     {stones.bed(lot.kept + lot.bitten, palette.mix(tint, palette.white, 0.55), 0.5)}
     {counted("kept", lot.kept, tint, "{row.name}, left")}
+    {stones.scratch(lot.kept, at, palette.white)}
     {counted("bitten", lot.bitten, palette.pale(tint), "{row.name}, bitten")}
+    {stones.scratch(lot.bitten, at, tint)}
     {traces.tooth_marks(lot.kept, lot.bitten, palette.pale(tint))}
     </g>
 
@@ -103,7 +105,9 @@ fn change(row: Row) -> Text {
 
 fn draw_goat(square: Mosaic, rows: [Row]) -> Html {
   patches: List<Html> = List.filled_by(rows.size, at => {
-    counted("patch", square.lots[at].patch, palette.tint(at), "{rows[at].name}, in the goat")
+    patch = square.lots[at].patch
+    tiles = counted("patch", patch, palette.tint(at), "{rows[at].name}, in the goat")
+    Html.join([tiles, stones.scratch(patch, at, palette.white)])
   })
 
   body = square.lots.flat_map(lot => lot.patch)

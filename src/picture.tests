@@ -92,3 +92,8 @@ test "only a goat that ate leaves tooth marks and hoofprints" {
   expect not unfed.contains(`class="eye"`) and not unfed.contains("hoofprints")
   expect not unfed.contains("class='teeth' d='M")
 }
+
+test "a thirteenth row's tiles are marked: in its shadow, its bite and its patch" {
+  expect svg_of("row,2,1\n".repeat(12)).count("class='mark'") == 0
+  expect svg_of("row,2,1\n".repeat(13)).count("class='mark'") == 3
+}
