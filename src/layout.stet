@@ -72,10 +72,15 @@ fn Style.plot(self, row: Int, tiles: Size, columns: Int) -> Plot {
   }
 }
 
-// A shadow is about twice as wide as it's deep, but gives a little to fit the area.
+const ample_lines = 18
+
+// A shadow is about twice as wide as it's deep, but gives a little to fit the area. A large one may
+// stretch for as long as it keeps ample lines, or it would leave the other three sides deep and
+// bare.
 fn Style.plot_within(self, row: Int, tiles: Size, area: Area) -> Plot? {
   natural = max((tiles * 9 / 5).isqrt().round_up(width_step), @narrowest)
-  widest = min(area.width - 2 * @margin, natural * 3 / 2) / width_step * width_step
+  stretched = max(natural * 3 / 2, tiles / ample_lines)
+  widest = min(area.width - 2 * @margin, stretched) / width_step * width_step
   if widest < max(natural * 2 / 3, @narrowest) { return none }
   for columns in min(natural, widest)..=widest by width_step {
     plot = @plot(row, tiles, columns)

@@ -111,7 +111,7 @@ fn draw_goat(square: Mosaic, rows: [Row]) -> Html {
   })
 
   body = square.lots.flat_map(lot => lot.patch)
-  eye: Html = if square.eye is some(cell) { traces.eye(cell) } else { "" }
+  eye: Html = if square.eye is some(cell) { traces.eye(cell, body.size) } else { "" }
   """
     {traces.hoofprints(square.clearing, body)}
     <g class="goat">

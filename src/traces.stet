@@ -6,12 +6,15 @@ import ./grid { Area, Cell }
 import ./palette
 import ./stones { pitch }
 
-// A goat's pupil is a level bar. The eye stays within its tile, which still counts.
-pub fn eye(cell: Cell) -> Html {
+// A goat's pupil is a level bar. A beast's eye has a halo, through which the tiles can be counted.
+pub fn eye(cell: Cell, goat_tiles: Size) -> Html {
   Cell { x, y } = stones.center(cell)
+  halo = if goat_tiles < 400 { 0 } else { goat_tiles.isqrt() / 3 }
+  pupil = if halo > 0 { 4.6 } else { 3.0 }
   """
-    <g class="eye" transform="translate({x} {y})"><circle r="3.7" fill="{palette.white}"/>
-    <path d="M-0.7 0h2" stroke="{palette.ink}" stroke-width="3" stroke-linecap="round"/></g>
+    <g class="eye" transform="translate({x} {y})" fill="{palette.white}">
+    <circle r="{halo}" opacity="0.6"/><circle r="3.7"/>
+    <path d="M-0.7 0h2" stroke="{palette.ink}" stroke-width="{pupil}" stroke-linecap="round"/></g>
     """
 }
 
