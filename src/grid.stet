@@ -1,23 +1,24 @@
 // Places on the mosaic's grid, which has one tile in each cell. y runs down the page.
-import arrays
 
 pub data Cell { x: Int, y: Int }
 
 pub fn Cell.plus(self, other: Cell) -> Cell { Cell { x: @x + other.x, y: @y + other.y } }
 
 // The eight cells that share a side or a corner with this one.
-pub fn Cell.neighbors(self) -> [Cell; 8] { arrays.map(steps, ((x, y)) => @plus(Cell { x, y })) }
+pub fn Cell.neighbors(self) -> [Cell; 8] {
+  [
+    @step(1, 0),
+    @step(0, 1),
+    @step(-1, 0),
+    @step(0, -1),
+    @step(1, 1),
+    @step(-1, 1),
+    @step(-1, -1),
+    @step(1, -1),
+  ]
+}
 
-const steps: [(Int, Int); 8] = [
-  (1, 0),
-  (0, 1),
-  (-1, 0),
-  (0, -1),
-  (1, 1),
-  (-1, 1),
-  (-1, -1),
-  (1, -1),
-]
+fn Cell.step(self, right: Int, down: Int) -> Cell { Cell { x: @x + right, y: @y + down } }
 
 pub data Area { x: Int, y: Int, width: Int, height: Int }
 
