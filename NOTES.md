@@ -18,3 +18,24 @@
 5. No tile is hidden under another or off the picture, so I can count them all.
 6. The border tells me what a tile is worth, and whether anything was rounded.
 7. A table that can't be read is refused, with the line at fault, and none of my files is harmed.
+
+## Other rules
+- A row has exactly three cells. Blank rows are skipped, a blank name is refused, and rows with the
+  same name stay separate.
+- The first row is a header if both of its amounts begin with a letter.
+- Commas in an amount must mark thousands, as in `"1,200"`. A decimal comma, a currency sign or an
+  exponent is refused.
+- An amount has at most 18 decimal places. It can't exceed 10^18, and nor can the first amounts' sum.
+- The tile's worth that the program picks is 1, 2 or 5 times a power of ten. A table of more than
+  100 rows is allowed 50 tiles a row, up to a million.
+- A `--tile` that would make more than a million tiles of shadow is refused.
+- In rounding, the losses with the largest remainders go up, and the earlier row wins a tie. So the
+  main cause's patch can tie with another, and the border names the cause by the true figures.
+- A total loss of less than half a tile gets no goat, and the border says so.
+- The goat has a kid's build up to a loss of 5%, and a beast's from 45%, when it fills the clearing.
+  One of about 100 tiles or fewer is a hand-drawn kid.
+- Stalls are placed by size, and tinted by their order in the table. After 12 rows the tints repeat
+  with a mark on each tile, and after 120 the marks repeat too.
+- A long name is cut short on its sign and in the border. Figures never are.
+- The same table and options always give the same picture.
+- `--out` can't be the table that's named on the command line.
