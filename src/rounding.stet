@@ -72,6 +72,8 @@ fn pick_largest(remainders: [i128], wanted: Size, worth: Worth) -> List<Bool> {
   var cutoff: i128 = 1, too_high: i128 = worth + 1
   while too_high - cutoff > 1 {
     invariant 1 <= cutoff < too_high <= worth + 1
+
+    // The wanted number always lies between these two counts.
     invariant remainders.count(each => each >= too_high) <= wanted
     invariant wanted <= remainders.count(each => each >= cutoff)
 
