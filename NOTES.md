@@ -38,4 +38,5 @@
   with a mark on each tile, and after 120 the marks repeat too.
 - A long name is cut short on its sign and in the border. Figures never are.
 - The same table and options always give the same picture.
-- `--out` can't be the table that's named on the command line.
+- `--out` can't be the table, whether that's named or redirected to standard input. Nor can it be a
+  file that ends with the very bytes that were read, as in `cat x.csv | goat -o x.csv`.

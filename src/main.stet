@@ -29,13 +29,43 @@ table Exit    | code: u8 {
 
 data Failure { exit: Exit, message: Text }
 
+// The picture is all that's ever written, once, and only after the whole table has been accepted.
+claim never uses files except [files.read, io.save_or_print]
+
+claim before io.save_or_print(_, _) {
+  read_table returned _ and figures.parse returned _ and not io.save_or_print called
+}
+
 fn read_table(path: Path?, out: Path?) -> Text {
-  if path is some(input) and out is some(output) and io.is_same_file(input, output) {
+  claim if succeeds and out is not none { last holds_table returned false }
+
+  bytes = io.reader_or_stdin(path).read_all()
+  if out is some(output) and holds_table(output, path, bytes) {
     fail Failure { exit: :bad_request, message: "--out would overwrite the table" }
   }
 
-  io.reader_or_stdin(path).read_all().into_text()
-    else fail Failure { exit: :bad_table, message: "the table isn't UTF-8 text" }
+  bytes.into_text() else fail Failure { exit: :bad_table, message: "the table isn't UTF-8 text" }
+}
+
+// Whether the table came from this file. `source` is none for standard input.
+fn holds_table(file: Path, source: Path?, bytes: [u8]) -> Bool {
+  found = io.stat(file) else return false
+  if found.kind is not :file { return false }
+
+  is_source = match source {
+    some(path) => io.is_same_file(path, file)
+    none => Stdin.stat_file() is :ok(input) and input.is_same_file(found)
+  }
+
+  // A pipe doesn't say where its bytes came from, and may have skipped the first lines.
+  is_source or ends_with(file, found.size, bytes)
+}
+
+// A file that can't be read may still be replaced, and is taken to end some other way.
+fn ends_with(file: Path, size: Int, bytes: [u8]) -> Bool {
+  if bytes.is_empty() or size < bytes.size { return false }
+  opened = io.open(file) catch io.Error { reason: :denied, .. } { return false }
+  opened.read_exact(size - bytes.size, bytes.size) is some(ending) and ending == bytes
 }
 
 fn requested_worth(tile: Str, rows: [Row]) -> Worth {

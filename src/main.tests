@@ -66,6 +66,23 @@ test "a refusal says why, and harms no file" with scenarios {
   })
 }
 
+test "a table that's piped in isn't overwritten, with or without its header" with scenarios {
+  with_tool(() => {
+    piped = each(bakery, bakery.trim_prefix("loaf,baked,sold\n"))
+    expect run_command(each("-o in.csv", "- -o in.csv"), input: piped)
+      == refusal(2, "--out would overwrite the table")
+    expect read_file("in.csv") == bakery
+  })
+}
+
+test "an earlier picture is replaced, though it's longer than the table" with scenarios {
+  with_tool(() => {
+    expect run_command("in.csv -o old.svg") == CommandResult {}
+    expect run_command("-o old.svg", input: "Bap,3,1") == CommandResult {}
+    expect read_file("old.svg") == run_command("", input: "Bap,3,1").stdout
+  })
+}
+
 test "whatever fails, the saved picture is the old one or the new one" with scenarios {
   with_tool(() => check_all_or_nothing("in.csv -o old.svg"))
 }

@@ -8,12 +8,30 @@ cat in.csv | "$PROGRAM" > printed.svg
 cmp saved.svg printed.svg
 grep -q 'Rye, in the goat: 12 tiles' saved.svg
 
-# A link to the table is still the table.
+# However the table arrives, and whatever --out calls it, it isn't overwritten.
+cp in.csv original.csv
 ln -s in.csv link.svg
-code=0
-"$PROGRAM" in.csv -o link.svg 2> err || code=$?
-test "$code" = 2
-grep -q 'would overwrite' err
-grep -q 'Rye,40,28' in.csv
+ln in.csv hard.svg
+refused() {
+  code=0
+  sh -c "$1" 2> err || code=$?
+  test "$code" = 2
+  grep -q 'would overwrite' err
+  cmp in.csv original.csv
+}
+
+refused '"$PROGRAM" in.csv -o link.svg'
+refused '"$PROGRAM" in.csv -o hard.svg'
+refused '"$PROGRAM" -o in.csv < in.csv'
+refused '"$PROGRAM" - -o link.svg < in.csv'
+refused '"$PROGRAM" -o in.csv <> in.csv'
+refused '{ read -r header; "$PROGRAM" -o in.csv; } < in.csv'
+refused 'cat in.csv | "$PROGRAM" -o in.csv'
+
+# Any other file may be replaced, and a stream is never mistaken for the table.
+"$PROGRAM" -o saved.svg < in.csv
+cmp saved.svg printed.svg
+"$PROGRAM" -o /dev/stdout < in.csv | cmp - printed.svg
+"$PROGRAM" -o /dev/null < in.csv
 
 "$PROGRAM" --help | grep -q usage
