@@ -13,7 +13,7 @@
 2. A shadow counts out to my first amount, and what's left of it to my second. Rounding never moves
    a count by a whole tile.
 3. The goat's size is my total loss, to the nearest tile, and a bigger loss never gets a smaller
-   patch.
+   patch. The main cause's patch is in one piece, so no piece of the coat is bigger.
 4. A row that grew has a gold fringe and no bite, and no other row has a fringe.
 5. No tile is hidden under another or off the picture, so I can count them all.
 6. The border tells me what a tile is worth, and whether anything was rounded.
@@ -31,6 +31,8 @@
 - A `--tile` that would make more than a million tiles of shadow is refused.
 - In rounding, the losses with the largest remainders go up, and the earlier row wins a tie. So the
   main cause's patch can tie with another, and the border names the cause by the true figures.
+- Tiles that touch at a corner are one piece. A lesser cause's patch may be in several pieces. If
+  rows tie for main cause, one that has the most tiles is sure to be in one piece.
 - A total loss of less than half a tile gets no goat, and the border says so.
 - The goat has a kid's build up to a loss of 5%, and a beast's from 45%, when it fills the clearing.
   One of about 100 tiles or fewer is a hand-drawn kid.

@@ -2,8 +2,9 @@
 import math { tau }
 import ./grid { Cell }
 
-// Returns a patch of each size.
-pub fn patches(take cells: List<Cell>, sizes: [Size]) -> List<List<Cell>> {
+// Returns a patch of each size. The cells are in one piece, and so is the patch at index `whole`.
+// Others may come in pieces, since a leg or a horn can't always be shared out.
+pub fn patches(take cells: List<Cell>, sizes: [Size], whole: Int?) -> List<List<Cell>> {
   proved require sizes.sum() == cells.size
   claim result.size == sizes.size and every i in 0..sizes.size { result[i].size == sizes[i] }
 
@@ -19,9 +20,47 @@ pub fn patches(take cells: List<Cell>, sizes: [Size]) -> List<List<Cell>> {
   front_size = sizes[..half].sum()
   sweep = best_sweep(cells, front_size)
   cells.sort_by(cell => depth(cell, sweep))
+
+  // The side that will hold the whole patch has to be in one piece after every cut.
+  var front_whole: Int? = none, back_whole: Int? = none
+  if whole is some(at) and at < half {
+    front_whole = at
+    gather(edit cells, front_size)
+  } else if whole is some(at) {
+    back_whole = at - half
+    cells.reverse()
+    gather(edit cells, cells.size - front_size)
+    cells.reverse()
+  }
+
   back = cells.split_off(front_size)
-  patches(cells, sizes[..half]) + patches(back, sizes[half..])
+  patches(cells, sizes[..half], front_whole) + patches(back, sizes[half..], back_whole)
 }
+
+// Reorders cells that are in one piece, so that the first `count` of them are too. If they aren't
+// already, their largest piece grows by the earliest cells that touch it.
+fn gather(edit cells: List<Cell>, count: Size) {
+  claim is_permutation(cells, old cells)
+
+  pieces = grid.pieces(cells[..count])
+  if pieces.size <= 1 { return }
+
+  largest = pieces.max_by(piece => piece.size) else panic("there are several")
+  var unreached = Map<Cell, Int>(), frontier = Heap<Int>(), gathered = Set<Cell>()
+  for at, cell in cells { unreached[cell] = at }
+  frontier.push(unreached.swap_remove(largest[0]) else panic("it's one of the cells"), is_earlier)
+  for _ in 0..count {
+    cell = cells[frontier.pop(is_earlier) else panic("the cells are in one piece")]
+    _ = gathered.add(cell)
+    for neighbor in cell.neighbors() {
+      if unreached.swap_remove(neighbor) is some(at) { frontier.push(at, is_earlier) }
+    }
+  }
+
+  cells.sort_by(cell => not gathered.has(cell))
+}
+
+fn is_earlier(a: Int, b: Int) -> Bool { a < b }
 
 // A wavy line, which sweeps across the cells and cuts them in two.
 data Sweep { across: F64, down: F64, wavelength: F64 }
@@ -56,5 +95,5 @@ fn depth(cell: Cell, sweep: Sweep) -> F64 {
 fn flaws(front: [Cell], back: [Cell]) -> (Int, Int) {
   behind = Set.of(back)
   seam = front.count(cell => cell.neighbors().any(neighbor => behind.has(neighbor)))
-  (grid.count_pieces(front) + grid.count_pieces(back), seam)
+  (grid.pieces(front).size + grid.pieces(back).size, seam)
 }

@@ -3,7 +3,7 @@ import ./grid
 fn expect_whole_goat(tiles: Size, age: Age) {
   goat = Goat(tiles, age)
   expect Set.of(goat.cells).size == tiles
-  expect grid.count_pieces(goat.cells) == 1
+  expect grid.pieces(goat.cells).size == 1
   expect goat.eye is some(eye) and goat.cells.has(eye)
 }
 

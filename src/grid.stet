@@ -42,25 +42,27 @@ pub fn bounds(cells: [Cell]) -> Area {
   Area { x: low.x, y: low.y, width: high.x - low.x + 1, height: high.y - low.y + 1 }
 }
 
-// Counts the separate pieces that the cells form. A shared corner joins two cells.
-pub fn count_pieces(cells: [Cell]) -> Int {
-  var unvisited = Set.of(cells), pieces = 0
+// The separate pieces that the cells form. A shared corner joins two cells.
+pub fn pieces(cells: [Cell]) -> List<List<Cell>> {
+  var unvisited = Set.of(cells), found = List<List<Cell>>()
   for start in cells {
     if not unvisited.swap_remove(start) { continue }
-    pieces += 1
-    var frontier: List<Cell> = [start]
+    var piece = List<Cell>(), frontier: List<Cell> = [start]
     while frontier.pop() is some(cell) {
+      piece.push(cell)
       for neighbor in cell.neighbors() {
         if unvisited.swap_remove(neighbor) { frontier.push(neighbor) }
       }
     }
+
+    found.push(piece)
   }
 
-  pieces
+  found
 }
 
 test "cells are one piece if they touch, even at a corner" {
   cells = [Cell { x: 0, y: 0 }, Cell { x: 1, y: -1 }, Cell { x: 3, y: 0 }]
-  expect count_pieces(cells) == 2
+  expect pieces(cells) == [[cells[0], cells[1]], [cells[2]]]
   expect bounds(cells) == Area { x: 0, y: -1, width: 4, height: 2 }
 }

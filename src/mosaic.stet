@@ -42,13 +42,25 @@ pub fn Mosaic.new(rows: [Row], worth: Worth) -> Mosaic {
       and not (lot.has_fringe and lot.bitten.size > 0)
   }
 
+  // A row that lost the most has the biggest patch, and that's in one piece.
+  claim if rows.size > 0 {
+    any main in 0..rows.size {
+      is_one_piece(result.lots[main].patch) and every i in 0..rows.size {
+        lost(rows[i]) <= lost(rows[main])
+          and result.lots[i].patch.size <= result.lots[main].patch.size
+      }
+    }
+  }
+
   counts = tally.count_tiles(rows, worth)
   shadows = counts.map(count => Size(count.shadow()))
   bites = counts.map(count => count.bitten)
   animal = Goat(Size(bites.sum()), age(bites.sum(), shadows.sum()))
   plan = Layout(shadows, clearing_side(animal, shadows.sum()))
   offset = offset_to_middle(animal, plan.clearing)
-  patches = coat.patches(animal.cells.map(cell => cell.plus(offset)), bites)
+  main = main_cause(rows, bites)
+  patches = coat.patches(animal.cells.map(cell => cell.plus(offset)), bites, main)
+  if main is some(at) and not is_one_piece(patches[at]) { panic("the main patch is in pieces") }
 
   var lots = List<Lot>()
   for at, row in rows {
@@ -65,6 +77,22 @@ pub fn Mosaic.new(rows: [Row], worth: Worth) -> Mosaic {
     eye: animal.eye.map(eye => eye.plus(offset)),
   }
 }
+
+// The row that lost the most. Of several, it's the one with the most tiles.
+fn main_cause(rows: [Row], bites: [Size]) -> Size? {
+  proved require bites.size == rows.size
+  claim (result is none) == rows.is_empty()
+  claim if result is some(main) {
+    main < rows.size and every i in 0..rows.size {
+      lost(rows[i]) < lost(rows[main])
+        or (lost(rows[i]) == lost(rows[main]) and bites[i] <= bites[main])
+    }
+  }
+
+  List.filled_by(rows.size, at => (rows[at].loss(), bites[at])).find_max_by(pair => pair)
+}
+
+fn is_one_piece(cells: [Cell]) -> Bool { grid.pieces(cells).size <= 1 }
 
 // A month is good up to the first of these losses, and terrible from the second.
 const good_percent = 5

@@ -24,3 +24,23 @@ test "a table of zeros has stalls and no goat" {
   mosaic = mosaic_of("a,0,0\nb,0,0")
   expect mosaic.lots.size == 2 and mosaic.eye is none
 }
+
+// The sizes of the pieces of each row's patch.
+fn pieces_of(mosaic: Mosaic) -> List<List<Int>> {
+  mosaic.lots.map(lot => grid.pieces(lot.patch).map(piece => piece.size))
+}
+
+test "the main cause's patch isn't split into pieces that are smaller than another's" {
+  expect pieces_of(mosaic_of("a,178,125\nb,169,118\nc,175,168\nd,115,105\ne,379,327"))[0] == [53]
+}
+
+type Loss = Int where 0 <= it <= 60
+type Losses = List<Loss> where 1 <= it.size <= 8
+
+test "the biggest piece of the coat is a main cause's, however it's rounded" (losses: Losses) {
+  rows = figures.parse(losses.map(loss => "row,70,{70 - loss}\n").join("")).rows
+  pieces = pieces_of(Mosaic(rows, Worth(amount.one * each(1, 7))))
+  if pieces.flat_map(sizes => sizes).max() is some(biggest) {
+    expect any i, sizes in pieces { sizes == [biggest] and losses.max() == losses[i] }
+  }
+}
