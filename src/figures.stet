@@ -18,22 +18,47 @@ pub data Unreadable { message: Text }
 
 // The first row is a header if `has_header` says so, or if it has words where the amounts go.
 pub fn parse(text: Str, has_header: Bool = false) -> Figures {
+  claim if succeeds and csv.rows(text, ',') returns written {
+    are_rows_of(result.rows, written.filter(cells => is_filled(cells)), has_header)
+  }
+
+  claim if succeeds {
+    result.rows.size > 0 and result.rows.sum(row => row.before) <= amount.largest
+  }
+
   var reader = csv.reader(text, ','), figures = Figures { rows: [] }
   var is_first = true, total: Amount = 0
+  spec var seen: [List<Text>] = []
+  spec whole = csv.table_of(csv.without_bom(text, true), ',')
   while (reader.next() catch e { fail refusal(e.line, "{e.kind.message()}") }) {
+    spec filled = seen.filter(cells => is_filled(cells))
+
+    invariant reader.separator_byte() == ',' and not reader.is_exact()
+    invariant seen.size <= whole.size and csv.has_same_cells(seen, whole[..seen.size])
+    invariant whole[seen.size..] == csv.table_of(reader.remaining(), ',')
+    invariant is_first == (filled.size == 0)
+    invariant total == figures.rows.sum(row => row.before)
+    invariant are_rows_of(figures.rows, filled, has_header)
+
     line = reader.line
-    cells: List<Text> = reader.row.map(cell => Text(unicode.trim(cell)))
-    if cells.all(cell => cell.is_empty()) { continue }
+    cells = reader.row
+    spec seen += [cells]
+    if is_blank(cells) { continue }
     [name, before, after] = cells else fail refusal(
       line,
       "expected a name and two amounts, but found {cells.size.with_noun("cell", "cells")}",
     )
 
     if is_first and (has_header or (is_word(before) and is_word(after))) {
-      figures.headings = (before, after)
+      figures.headings = (unicode.trim(before), unicode.trim(after))
     } else {
-      if name.is_empty() { fail refusal(line, "the row has no name") }
-      row = Row { name, before: parse_amount(before, line), after: parse_amount(after, line) }
+      if unicode.trim(name).is_empty() { fail refusal(line, "the row has no name") }
+      row = Row {
+        name: unicode.trim(name),
+        before: parse_amount(unicode.trim(before), line),
+        after: parse_amount(unicode.trim(after), line),
+      }
+
       total = Amount.of(total + row.before)
         else fail refusal(line, "the first amounts add up to more than 10^18")
       figures.rows.push(row)
@@ -49,7 +74,41 @@ pub fn parse(text: Str, has_header: Bool = false) -> Figures {
   figures
 }
 
-fn is_word(cell: Str) -> Bool { cell.char_list().first() is some(c) and unicode.is_letter(c) }
+// Whether each line but a header has become a row, in order, and nothing else has.
+spec fn are_rows_of(rows: [Row], lines: [List<Text>], has_header: Bool) -> Bool {
+  skipped = if lines.size > 0 and (has_header or has_headings(lines[0])) { 1 } else { 0 }
+  rows.size == lines.size - skipped and every i, row in rows { is_row_of(row, lines[i + skipped]) }
+}
+
+spec fn is_row_of(row: Row, cells: [Text]) -> Bool {
+  cells.size == 3
+    and row.name == trimmed(cells[0])
+    and amount.spells(trimmed(cells[1]), row.before)
+    and amount.spells(trimmed(cells[2]), row.after)
+}
+
+spec fn has_headings(cells: [Text]) -> Bool {
+  cells.size == 3 and every cell in cells[1..] { cell.size <= Size.max_items() and is_word(cell) }
+}
+
+spec fn is_filled(cells: [Text]) -> Bool {
+  any cell in cells { trimmed(cell).size > 0 }
+}
+
+// A proof's text may be of any size, but no real cell is too large to trim.
+spec fn trimmed(cell: Str) -> [u8] {
+  if cell.size <= Size.max_items() { unicode.trim(cell) } else { cell }
+}
+
+fn is_blank(cells: [Text]) -> Bool {
+  claim result == not is_filled(cells)
+
+  cells.all(cell => unicode.trim(cell).is_empty())
+}
+
+fn is_word(cell: Str) -> Bool {
+  unicode.trim(cell).chars.first() is some(c) and unicode.is_letter(c)
+}
 
 fn parse_amount(cell: Str, line: Int) -> Amount {
   amount.parse(cell) catch problem {

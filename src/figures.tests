@@ -40,3 +40,45 @@ test complaint {
   "a,1,1\n\"b,4,2"                 => "line 2: a quote isn't closed"
   "a,1000000000000000000,0\nb,1,0" => "line 2: the first amounts add up to more than 10^18"
 }
+
+table Name | cell: Str         | meant: Str {
+  plain    | " Rye "           | "Rye"
+  quoted   | `"Bun, ""iced"""` | `Bun, "iced"`
+  folded   | "\"two\nlines\""  | "two\nlines"
+  numeric  | "2025"            | "2025"
+}
+
+// The amounts are in hundredths.
+data Entry { name: Name, before: u32, after: u32, follows_gap: Bool }
+
+fn written(entries: [Entry], line_end: Str) -> Text {
+  entries
+    .map(entry => {
+      gap = if entry.follows_gap { "{line_end} ,,{line_end}" } else { "" }
+      before = "{Int(entry.before / 100).with_commas()}.{Int(entry.before % 100).zero_pad(2)}"
+      after = "{entry.after / 100}.{Int(entry.after % 100).zero_pad(2)}"
+      "{gap}{entry.name.cell},\"{before}\", {after}{line_end}"
+    })
+    .join("")
+}
+
+test "a sound table is accepted, with all of its rows" (first: Entry, rest: List<Entry>) {
+  entries = [first] + rest
+  text = each("", "loaf,baked,sold\n") + written(entries, each("\n", "\r\n"))
+  cent = amount.one / 100
+  expect parse(text).rows == entries.map(entry => Row {
+    name: entry.name.meant,
+    before: cent * entry.before,
+    after: cent * entry.after,
+  })
+}
+
+test "a refusal names the first line at fault, whatever is around it" (
+  above: List<Entry>,
+  below: List<Entry>,
+) {
+  start = written(above, each("\n", "\r\n"))
+  fault = each("x,1", "x,1,2,3", ",1,2", "x,-1,2", "x,1,2e3", "x\"y,1,2")
+  message = complaint("{start}{fault}\n{written(below, "\n")}\"unclosed")
+  expect message.starts_with("line {start.count("\n") + 1}: ")
+}
