@@ -2,23 +2,39 @@
 import unicode
 import ./amount { Amount }
 import ./figures { Figures, Row }
-import ./rounding { Worth }
-import ./tally
+import ./rounding { Worth, is_nearest }
+import ./tally { lost }
 
-// The total loss, and its main cause.
+// The total loss, and the rows that lost the `most`.
+data Verdict { eaten: Amount, offered: Amount, most: Amount, causes: List<Row> }
+
+fn Verdict.new(rows: [Row]) -> Verdict {
+  claim result.eaten == rows.sum(row => lost(row))
+  claim result.offered == rows.sum(row => row.before)
+  claim every row in rows { lost(row) <= result.most }
+  claim result.causes == rows.filter(row => lost(row) == result.most)
+  claim result.causes.is_empty() == rows.is_empty()
+
+  most = rows.map(row => row.loss()).max() else 0
+  Verdict {
+    eaten: Amount(rows.sum(row => row.loss())),
+    offered: Amount(rows.sum(row => row.before)),
+    most,
+    causes: rows.filter(row => row.loss() == most),
+  }
+}
+
 pub fn verdict(rows: [Row]) -> Text {
-  total = Amount(rows.sum(row => row.loss()))
-  if total == 0 { return "Nothing was lost, so there is no goat." }
+  Verdict { eaten, offered, most, causes } = Verdict(rows)
+  if eaten == 0 { return "Nothing was lost, so there is no goat." }
 
-  most = rows.map(row => row.loss()).max() else panic("something was lost")
-  causes = rows.filter(row => row.loss() == most).map(row => unicode.truncate(row.name, 30))
-  cause = match causes {
+  cause = match causes.map(row => unicode.truncate(row.name, 30)) {
     [only] => "Main cause: {only} ({amount.show(most)})."
     [first, second] => "Main causes: {first} and {second} ({amount.show(most)} each)."
     else => "{causes.size.with_commas()} rows tie for main cause ({amount.show(most)} each)."
   }
 
-  "The goat ate {amount.show(total)} of {amount.show(Amount(rows.sum(row => row.before)))}. {cause}"
+  "The goat ate {amount.show(eaten)} of {amount.show(offered)}. {cause}"
 }
 
 pub fn worth_line(worth: Worth, goat_tiles: Int) -> Text {
@@ -27,19 +43,40 @@ pub fn worth_line(worth: Worth, goat_tiles: Int) -> Text {
   "One tile is worth {amount.show(worth)}. The goat is {tiles}, each bitten from a shadow."
 }
 
-pub fn rounding_line(rows: [Row], worth: Worth, goat_tiles: Int) -> Text {
-  if tally.is_exact(rows, worth) { return "Nothing is rounded." }
+// What rounding has done. It's `evens_out` if some count is rounded, but the goat is exact.
+type Rounding = exact | evens_out | no_goat | over(Amount) | under(Amount)
 
-  rule = "Each count is rounded up or down by less than one tile."
-  shown = worth * goat_tiles
-  lost = rows.sum(row => row.loss())
-  if shown == lost { return rule }
-  if goat_tiles == 0 {
-    return "{rule} The loss is under half a tile, too little for a goat."
+fn Rounding.new(rows: [Row], worth: Worth, goat_tiles: Int) -> Rounding {
+  spec loss = rows.sum(row => lost(row))
+  proved require is_nearest(goat_tiles, loss, worth)
+  claim (result is :exact) == tally.is_exact(rows, worth)
+  claim match result {
+    :exact => true
+    :evens_out => goat_tiles * worth == loss
+    :no_goat => goat_tiles == 0 and 0 < 2 * loss < worth
+    :over(gap) => gap > 0 and goat_tiles * worth == loss + gap
+    :under(gap) => gap > 0 and goat_tiles > 0 and goat_tiles * worth == loss - gap
   }
 
-  direction = if shown > lost { "over" } else { "under" }
-  "{rule} The goat is {amount.show(Amount((shown - lost).abs()))} {direction} the true loss."
+  if tally.is_exact(rows, worth) { return :exact }
+
+  excess = worth * goat_tiles - rows.sum(row => row.loss())
+  if excess == 0 { return :evens_out }
+  if goat_tiles == 0 { return :no_goat }
+  if excess > 0 { :over(Amount(excess)) } else { :under(Amount(-excess)) }
+}
+
+pub fn rounding_line(rows: [Row], worth: Worth, goat_tiles: Int) -> Text {
+  proved require is_nearest(goat_tiles, rows.sum(row => lost(row)), worth)
+
+  rule = "Each count is rounded up or down by less than one tile."
+  match Rounding.new(rows, worth, goat_tiles) {
+    :exact => "Nothing is rounded."
+    :evens_out => rule
+    :no_goat => "{rule} The loss is under half a tile, too little for a goat."
+    :over(gap) => "{rule} The goat is {amount.show(gap)} over the true loss."
+    :under(gap) => "{rule} The goat is {amount.show(gap)} under the true loss."
+  }
 }
 
 pub fn key(figures: Figures) -> Text {

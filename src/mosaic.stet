@@ -42,6 +42,12 @@ pub fn Mosaic.new(rows: [Row], worth: Worth) -> Mosaic {
       and not (lot.has_fringe and lot.bitten.size > 0)
   }
 
+  // The border says that nothing is rounded just when that's so of the tiles.
+  claim tally.is_exact(rows, worth) == every i, lot in result.lots {
+    lot.kept.size * worth == min(rows[i].before, rows[i].after)
+      and lot.patch.size * worth == lost(rows[i])
+  }
+
   // A row that lost the most has the biggest patch, and that's in one piece.
   claim if rows.size > 0 {
     any main in 0..rows.size {

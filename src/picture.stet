@@ -10,8 +10,9 @@ import ./lettering { Line }
 import ./mosaic { Lot, Mosaic }
 import ./palette
 import ./paving { Border }
-import ./rounding { Worth }
+import ./rounding { Worth, is_nearest }
 import ./stones { pitch }
+import ./tally { lost }
 import ./traces
 
 pub const usual_title = "What the Goat Ate"
@@ -48,6 +49,8 @@ fn draw_inscriptions(
   title: Str,
   goat_tiles: Int,
 ) -> Html {
+  proved require is_nearest(goat_tiles, figures.rows.sum(row => lost(row)), worth)
+
   (top, bottom) = border.slabs()
   heading = Line.within(top, baseline: 0.52, size: 0.5)
   rounding_note = inscription.rounding_line(figures.rows, worth, goat_tiles)

@@ -97,3 +97,60 @@ test "a thirteenth row's tiles are marked: in its shadow, its bite and its patch
   expect svg_of("row,2,1\n".repeat(12)).count("class='mark'") == 0
   expect svg_of("row,2,1\n".repeat(13)).count("class='mark'") == 3
 }
+
+// The border's lines, from top to bottom.
+fn border_lines(svg: Str) -> List<Text> {
+  (_, some(rest)) = svg.cut_text(`<g class="border"`) else panic("there's a border")
+  tags = rest.cut_text("</g>").0.split_text("<text").list()
+  tags[1..].map(tag => Text((tag.cut('>').1 else "").cut('<').0))
+}
+
+// Writes a number of halves.
+fn halves(count: Int) -> Text { "{count / 2}{if count % 2 == 1 { ".5" } else { "" }}" }
+
+// The pairs and the worth are in halves, and the expected words come from them and from counting.
+fn expect_true_border(pairs: [(Few, Few)], worth: Int) {
+  table_text = List.filled_by(pairs.size, i => "r{i},{halves(pairs[i].0)},{halves(pairs[i].1)}\n")
+  svg = draw(figures.parse(table_text.join("")), Worth(amount.one * worth / 2))
+  [_, verdict, worth_line, rounding_line, key] = border_lines(svg) else panic("it has five lines")
+
+  losses = pairs.map(((before, after)) => max(before - after, 0))
+  most = losses.max() else 0
+  cause = match List.filled_by(pairs.size, i => i).filter(i => losses[i] == most) {
+    [only] => "Main cause: r{only} ({halves(most)})."
+    [first, second] => "Main causes: r{first} and r{second} ({halves(most)} each)."
+    else => "{losses.count(loss => loss == most)} rows tie for main cause ({halves(most)} each)."
+  }
+
+  totals = "The goat ate {halves(losses.sum())} of {halves(pairs.sum(pair => Int(pair.0)))}."
+  expect verdict
+    == if most == 0 { "Nothing was lost, so there is no goat." } else { "{totals} {cause}" }
+
+  patches = groups(svg, "patch")
+  goat = patches.sum(tiles => tiles.size)
+  size = " The goat is {goat.with_noun("tile", "tiles")}, each bitten from a shadow."
+  expect worth_line == "One tile is worth {halves(worth)}.{if goat > 0 { size } else { "" }}"
+
+  is_exact = groups(svg, "kept").map(tiles => tiles.size * worth)
+      == pairs.map(((before, after)) => Int(min(before, after)))
+    and patches.map(tiles => tiles.size * worth) == losses
+  excess = goat * worth - losses.sum()
+  rule = "Each count is rounded up or down by less than one tile."
+  expect rounding_line == match excess.sign() {
+    0 => if is_exact { "Nothing is rounded." } else { rule }
+    1 => "{rule} The goat is {halves(excess)} over the true loss."
+    _ if goat == 0 => "{rule} The loss is under half a tile, too little for a goat."
+    else => "{rule} The goat is {halves(-excess)} under the true loss."
+  }
+
+  expect key.contains("gold fringe") == svg.contains("class='fringe'")
+}
+
+test "the border's figures agree with the table, and with the tiles" (pairs: Pairs, worth: Few) {
+  expect_true_border(pairs, worth + 1)
+}
+
+test "the border is true of ties, of growth and of half a tile" {
+  pairs: List<(Few, Few)> = [(4, each(0, 2, 4)), (4, each(2, 3, 5)), (3, each(1, 3))]
+  expect_true_border(pairs, each(1, 4))
+}

@@ -9,8 +9,9 @@ pub spec fn counts_out(tiles: Int, amount: Int, worth: Int) -> Bool {
   amount - worth < tiles * worth < amount + worth
 }
 
+// Exactly half a tile goes up.
 pub spec fn is_nearest(tiles: Int, amount: Int, worth: Int) -> Bool {
-  2 * amount - worth <= 2 * tiles * worth <= 2 * amount + worth
+  2 * amount - worth < 2 * tiles * worth <= 2 * amount + worth
 }
 
 pub fn nearest(amount: i128, worth: Worth) -> Size {
