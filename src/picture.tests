@@ -154,3 +154,90 @@ test "the border is true of ties, of growth and of half a tile" {
   pairs: List<(Few, Few)> = [(4, each(0, 2, 4)), (4, each(2, 3, 5)), (3, each(1, 3))]
   expect_true_border(pairs, each(1, 4))
 }
+
+// The shape that's scratched at each place. No place has two.
+fn marks(svg: Str) -> Map<(Int, Int), Text> {
+  var found = Map<(Int, Int), Text>()
+  for rest in svg.split_text("<path class='mark'").list()[1..] {
+    for stroke in attribute(rest, "d").split('M').list()[1..] {
+      (start, some(shape)) = stroke.cut('m') else panic("a mark has a shape")
+      [x, y] = start.words().filter_map(word => word.to_int()) else panic("a mark has a place")
+      expect not found.has((x, y))
+      found[(x, y)] = shape
+    }
+  }
+
+  found
+}
+
+// All that a reader has to go by, to tell whose a tile is.
+data Look { color: Color, mark: Text? }
+
+fn Look.matches(self, other: Look) -> Bool {
+  @mark == other.mark and is_same_tint(@color, other.color)
+}
+
+fn looks(svg: Str, class: Str) -> List<List<Look>> {
+  scratched = marks(svg)
+  groups(svg, class).map(tiles => tiles.map(tile => Look {
+    color: tile.color,
+    mark: scratched.get((tile.x, tile.y)),
+  }))
+}
+
+// Whether the first color is a wash of the second on white, whatever its mottle.
+fn is_pale_of(pale: Color, tint: Color) -> Bool {
+  (l, a, b) = pale.to_oklab()
+  (_, tint_a, tint_b) = tint.to_oklab()
+  l > 0.85 and (a - 0.15 * tint_a).hypot(b - 0.15 * tint_b - 0.005) < 0.008
+}
+
+// Every row has to keep a tile, for the rest to be compared with.
+fn expect_traceable(svg: Str) {
+  kept = looks(svg, "kept")
+  bitten = looks(svg, "bitten")
+  for row, patch in looks(svg, "patch") {
+    own = kept[row][0]
+    expect (kept[row] + patch).all(tile => tile.matches(own))
+    expect bitten[row].all(tile => tile.mark == own.mark and is_pale_of(tile.color, own.color))
+    for other, shadow in kept {
+      if (other - row) % 120 != 0 { expect not patch.any(tile => tile.matches(shadow[0])) }
+    }
+  }
+}
+
+type Handful = Int where 0 <= it <= 6
+type Rows = List<(Handful, Handful)> where 1 <= it.size <= 30
+
+test "each of the goat's tiles has its own shadow's tint and mark, and no other's" (rows: Rows) {
+  expect_traceable(svg_of(rows.map(((before, after)) => "row,{before + 1},{after + 1}\n").join("")))
+}
+
+test "tints and marks match through all 120 of them, and beyond" {
+  expect_traceable(svg_of(List.filled_by(125, i => "row,{2 + i % 3},1\n").join("")))
+}
+
+fn numbers_after(svg: Str, start: Str) -> List<F64> {
+  (_, some(rest)) = svg.cut_text(start) else panic("there's no {start}")
+  rest.cut('"').0.words().filter_map(word => word.to_float())
+}
+
+// The square is the first thing that's drawn after the paving's pattern.
+fn expect_framed(svg: Str) {
+  [left, top, width, height] = numbers_after(svg, `viewBox="`) else panic("a view has four numbers")
+  [side] = numbers_after(svg, "</pattern>\n<rect width=\"") else panic("the square has a side")
+  expect left < 0.0 and top < 0.0 and left + width > side and top + height > side
+  for tile in (groups(svg, "kept") + groups(svg, "bitten") + groups(svg, "patch")).flat_map(
+    group => group
+  ) {
+    expect min(tile.x, tile.y) >= 5 and F64(max(tile.x, tile.y) + 5) <= side
+  }
+}
+
+test "every tile is on the square, and the square is inside the picture" (pairs: Pairs) {
+  expect_framed(svg_of(pairs.map(((before, after)) => "row,{before},{after}\n").join("")))
+}
+
+test "so it is for one tile, for a beast, and for a square whose border is scaled up" {
+  expect_framed(svg_of(each("a,1,0", "a,900,0\nb,1,0", "row,1,0\n".repeat(200))))
+}
