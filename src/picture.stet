@@ -23,6 +23,10 @@ pub fn draw(figures: Figures, worth: Worth, title: Str = usual_title) -> Text {
   border = Border.around(square.side)
   margin = F64(border.thickness * pitch) * border.scale
   size = F64(square.side * pitch) + 2.0 * margin
+
+  // The viewer's font may carry a name far beyond its sign, so the signs go under all the tiles.
+  signs: List<Html> =
+    List.filled_by(square.lots.size, at => draw_sign(square.lots[at].stall.sign, figures.rows[at]))
   stalls: List<Html> =
     List.filled_by(square.lots.size, at => draw_stall(square.lots[at], figures.rows[at], at))
   svg: Html = """
@@ -34,6 +38,7 @@ pub fn draw(figures: Figures, worth: Worth, title: Str = usual_title) -> Text {
     {draw_inscriptions(border, figures, worth, title, goat_tiles)}
     </g>
     {paving.square(square.side)}
+    {signs}
     {stalls}
     {draw_goat(square, figures.rows)}
     </svg>
@@ -74,7 +79,6 @@ fn draw_stall(lot: Lot, row: Row, at: Size) -> Html {
   """
     <g class="stall">
     <title>{row.name}: {change(row)}</title>
-    {draw_sign(lot.stall.sign, row)}
     {awning.draw(lot.stall.awning, tint, lot.has_fringe)}
     {fringe}
     {stones.bed(lot.kept + lot.bitten, palette.mix(tint, palette.white, 0.55), 0.5)}
@@ -91,8 +95,12 @@ fn draw_stall(lot: Lot, row: Row, at: Size) -> Html {
 fn draw_sign(sign: Area, row: Row) -> Html {
   name = Line.within(sign, baseline: 0.45, size: 0.5)
   """
+    <g class="sign">
+    <title>{row.name}: {change(row)}</title>
     {name.carve(name.shorten(row.name), is_bold: true)}
     {Line.within(sign, baseline: 0.88, size: 0.38).carve(change(row))}
+    </g>
+
     """
 }
 

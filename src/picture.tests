@@ -73,13 +73,20 @@ test "a name can't break the picture or add to it" {
 }
 
 test "each row has an awning and a sign, and a fringe just if it grew" {
-  stalls = svg_of("up,4,9\nlevel,4,4\ndown,4,1\nnew,0,3\nbarely,4,4.01")
-    .split_text(`<g class="stall">`)
-    .list()[1..]
+  svg = svg_of("up,4,9\nlevel,4,4\ndown,4,1\nnew,0,3\nbarely,4,4.01")
+  stalls = svg.split_text(`<g class="stall">`).list()[1..]
   expect stalls.all(stall => stall.count("class='awning'") == 1)
   expect stalls.map(stall => stall.contains("class='fringe'")) == [true, false, false, true, true]
-  expect stalls[0].contains(">up</text>") and stalls[0].contains(">4 → 9 (+5)</text>")
-  expect stalls[1].contains(">4 → 4</text>") and stalls[2].contains(">4 → 1 (−3)</text>")
+
+  signs = svg.split_text(`<g class="sign">`).list()[1..]
+  expect signs.size == stalls.size
+  expect signs[0].contains(">up</text>") and signs[0].contains(">4 → 9 (+5)</text>")
+  expect signs[1].contains(">4 → 4</text>") and signs[2].contains(">4 → 1 (−3)</text>")
+}
+
+test "no lettering is painted over a counted tile" {
+  svg = svg_of("a,9,4\nb,3,5\nc,2,0")
+  expect svg.cut_text("<g class='kept'>").1 is some(rest) and not rest.contains("<text")
 }
 
 test "only a goat that ate leaves tooth marks and hoofprints" {

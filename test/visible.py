@@ -1,0 +1,119 @@
+#!/usr/bin/env python3
+"""Has Chromium paint the built program's pictures, and measures how much of each tile shows.
+
+Something shows wherever painting it black or white makes a difference, so whatever lies over it is
+noticed, however that's drawn.
+"""
+import base64
+import json
+import os
+import random
+import re
+import shutil
+import subprocess
+import sys
+from xml.etree import ElementTree
+
+SVG = "{http://www.w3.org/2000/svg}"
+TILES = ".kept rect, .bitten rect, .patch rect"
+ZOOM = 2  # pixels for each of the SVG's units
+PITCH = 10
+FACE = 0.73  # the share of its cell that a tile fills
+
+# For each pair of pictures, this prints how much they differ in each box, from 0 to 1.
+MEASURE = """
+onload = () => {
+  const pixels = image => {
+    const context = new OffscreenCanvas(size, size).getContext("2d", {willReadFrequently: true});
+    context.fillRect(0, 0, size, size);
+    context.drawImage(image, 0, 0, size, size);
+    return context.getImageData(0, 0, size, size).data;
+  };
+  const shares = [];
+  for (let i = 0; i < document.images.length; i += 2) {
+    const [dark, light] = [pixels(document.images[i]), pixels(document.images[i + 1])];
+    shares.push(boxes.map(([left, top, side]) => {
+      let sum = 0;
+      for (let y = Math.max(top, 0); y < Math.min(top + side, size); y++)
+        for (let x = Math.max(left, 0); x < Math.min(left + side, size); x++)
+          sum += light[4 * (y * size + x)] - dark[4 * (y * size + x)];
+      return sum / 255 / side / side;
+    }));
+  }
+  document.documentElement.textContent = "shares=" + JSON.stringify(shares);
+};
+"""
+
+
+def measure(svg, size, boxes, views):
+    """Each view is a selector for what to measure, the property that paints it, and extra CSS."""
+    images = ""
+    for target, paint, css in views:
+        for shade in ["#000", "#fff"]:
+            style = f"<style>{css} {target} {{ {paint}: {shade}; visibility: visible }}</style>"
+            source = base64.b64encode(svg.replace("</svg>", style + "</svg>").encode()).decode()
+            images += f"<img hidden src='data:image/svg+xml;base64,{source}'>"
+    with open("page.html", "w") as page:
+        page.write(f"{images}<script>const size = {size}, boxes = {boxes}; {MEASURE}</script>")
+    flags = ["--headless", "--no-sandbox", "--user-data-dir=profile", "--dump-dom"]
+    printed = subprocess.run(
+        [CHROMIUM, *flags, "page.html"], capture_output=True, text=True, check=True, timeout=300
+    ).stdout
+    return json.loads(re.search(r"shares=(\[.*\])", printed)[1])
+
+
+def check(rows):
+    table = "".join(f"{name},{before},{after}\n" for name, before, after in rows)
+    command = [os.environ["PROGRAM"], "--tile", "1"]
+    svg = subprocess.check_output(command, input=table, encoding="utf-8")
+    root = ElementTree.fromstring(svg)
+    origin, _, side, _ = map(float, root.get("viewBox").split())
+    places = [
+        [int(at) for at in re.match(r"translate\((\S+) (\S+?)\)", tile.get("transform")).groups()]
+        for kind in ["kept", "bitten", "patch"]
+        for tile in root.findall(f".//{SVG}g[@class='{kind}']/{SVG}rect")
+    ]
+    assert len(places) == sum(before + max(before - after, 0) for _, before, after in rows)
+
+    # The last box is the whole picture.
+    size = round(side * ZOOM)
+    corners = [[round((at - PITCH / 2 - origin) * ZOOM) for at in place] for place in places]
+    boxes = [corner + [PITCH * ZOOM] for corner in corners] + [[0, 0, size]]
+    alone = "svg { visibility: hidden }"
+    views = {
+        "tile alone": (TILES, "fill", alone),
+        "tile without traces": (TILES, "fill", ".mark, .teeth, .eye { display: none }"),
+        "fringe alone": (".fringe", "fill", alone + ".fringe { stroke: none }"),
+        "fringe": (".fringe", "fill", ".fringe { stroke: none }"),
+    }
+    shares = [dict(zip(views, box)) for box in zip(*measure(svg, size, boxes, views.values()))]
+    whole = shares.pop()
+    for place, share in zip(places, shares):
+        # A tile that was off the picture, or drawn at another size, wouldn't fill this much.
+        assert abs(share["tile alone"] - FACE) < 0.02, (place, share)
+        assert share["tile without traces"] > 0.99 * share["tile alone"], (place, share)
+
+    assert (whole["fringe alone"] > 0) == any(after > before for _, before, after in rows)
+    assert whole["fringe"] >= 0.9 * whole["fringe alone"], whole
+
+
+CHROMIUM = shutil.which("chromium")
+if CHROMIUM is None:
+    with open(os.environ["SKIP_FILE"], "w") as reason:
+        reason.write("Chromium isn't installed")
+    sys.exit()
+
+rng = random.Random(1)
+# These names spill far beyond their signs, sideways or upward.
+UNRULY = ["Ж" * 40, "a" + "\u0301\u0316" * 60, "a" + "\u0308\u0301" * 40, "@" * 40]
+for table in [
+    [("one tile", 1, 0)],
+    [("beast", 1500, 100), ("up", 50, 70), ("ragged", 33, 40), ("new", 0, 4), ("gone", 9, 0)],
+    [(UNRULY[i % 4], 60, 30) for i in range(21)],
+    [("row", rng.randint(0, 90), rng.randint(0, 90)) for _ in range(20)],
+]:
+    try:
+        check(table)
+    except Exception:
+        print(table)
+        raise
