@@ -37,7 +37,10 @@
 - The goat has a kid's build up to a loss of 5%, and a beast's from 45%, when it fills the clearing.
   One of about 100 tiles or fewer is a hand-drawn kid.
 - Stalls are placed by size, and tinted by their order in the table. After 12 rows the tints repeat
-  with a mark on each tile, and after 120 the marks repeat too.
+  with a mark on each tile, and after 120 the marks repeat too. On the eye's tile, the mark is the
+  pupil.
+- Only tooth marks and the eye are painted over a counted tile, and at least a third of it shows. A
+  name that spills out of its sign goes under the tiles.
 - A long name is cut short on its sign and in the border. Figures never are.
 - The same table and options always give the same picture.
 - `--out` can't be the table, whether that's named or redirected to standard input. Nor can it be a

@@ -118,11 +118,17 @@ fn draw_goat(square: Mosaic, rows: [Row]) -> Html {
   patches: List<Html> = List.filled_by(rows.size, at => {
     patch = square.lots[at].patch
     tiles = counted("patch", patch, palette.tint(at), "{rows[at].name}, in the goat")
-    Html.join([tiles, stones.scratch(patch, at, palette.white)])
+    Html.join([tiles, stones.scratch(patch.filter(cell => square.eye != cell), at, palette.white)])
   })
 
   body = square.lots.flat_map(lot => lot.patch)
-  eye: Html = if square.eye is some(cell) { traces.eye(cell, body.size) } else { "" }
+  eye: Html = if square.eye is some(cell) {
+    row = square.lots.find_where(lot => lot.patch.has(cell)) else panic("the eye is on a tile")
+    traces.eye(cell, row, body.size)
+  } else {
+    ""
+  }
+
   """
     {traces.hoofprints(square.clearing, body)}
     <g class="goat">

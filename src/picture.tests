@@ -224,6 +224,14 @@ test "tints and marks match through all 120 of them, and beyond" {
   expect_traceable(svg_of(List.filled_by(125, i => "row,{2 + i % 3},1\n").join("")))
 }
 
+test "an eye on a marked tile has that mark for its pupil, in ink" {
+  svg = svg_of("level,1,1\n".repeat(12) + "marked,2,1")
+  expect_traceable(svg)
+  expect svg.cut_text(`<g class="eye"`).1 is some(eye)
+    and marks(eye).size == 1
+    and attribute(eye, "stroke") == "{palette.ink}"
+}
+
 fn numbers_after(svg: Str, start: Str) -> List<F64> {
   (_, some(rest)) = svg.cut_text(start) else panic("there's no {start}")
   rest.cut('"').0.words().filter_map(word => word.to_float())

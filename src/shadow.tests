@@ -46,3 +46,17 @@ test "biting moves no tile, and every tile stays in the area" (kept: u8, bitten:
   expect Set.of(whole).size == tiles
   expect whole.all(cell => -4 <= cell.x < 11 and 9 <= cell.y < 9 + area.height)
 }
+
+// Tooth marks on all four sides would leave too little of it to count.
+test "no tile is left alone in the middle of a bite" (
+  kept: u16,
+  bitten: u16,
+  fives: u8,
+  seed: Int,
+) {
+  count = Count { kept: kept % 500, bitten: bitten % 500 }
+  width = 10 + 5 * (Int(fives) % 12)
+  shadow = Shadow(count, Area { x: 0, y: 0, width, height: count.shadow().ceil_div(width) }, seed)
+  gone = Set.of(shadow.bitten)
+  expect not shadow.kept.any(cell => cell.neighbors()[..4].all(side => gone.has(side)))
+}

@@ -39,6 +39,8 @@ pub fn slab(area: Area, color: Color) -> Html {
 
 // Scratches the row's mark, if it has one, on each of these tiles.
 pub fn scratch(cells: [Cell], row: Size, color: Color) -> Html {
+  if cells.is_empty() { return "" }
+
   mark = palette.mark(row) else return ""
   lines = cells.map(cell => "M{center(cell).x} {center(cell).y}{mark}").join("")
   "<path class='mark' d='{lines}' fill='none' stroke='{color}' stroke-width='1.3' stroke-linecap='round'/>"

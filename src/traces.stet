@@ -6,15 +6,27 @@ import ./grid { Area, Cell }
 import ./palette
 import ./stones { pitch }
 
-// A goat's pupil is a level bar. A beast's eye has a halo, through which the tiles can be counted.
-pub fn eye(cell: Cell, goat_tiles: Size) -> Html {
+// A goat's pupil is a level bar, or else the mark that the eye would hide, on a tile of this row. A
+// beast's eye has a halo, through which the tiles can be counted, and which spares the eye's own.
+pub fn eye(cell: Cell, row: Size, goat_tiles: Size) -> Html {
   Cell { x, y } = stones.center(cell)
-  halo = if goat_tiles < 400 { 0 } else { goat_tiles.isqrt() / 3 }
-  pupil = if halo > 0 { 4.6 } else { 3.0 }
+  radius = if goat_tiles < 400 { 0 } else { goat_tiles.isqrt() / 3 }
+  disk = "M{x - radius} {y}a1 1 0 0 0 {2 * radius} 0a1 1 0 0 0 {-2 * radius} 0"
+  halo: Html = if radius > 0 {
+    "<path d='{disk}M{x} {y}m-4.2 -4.2h8.4v8.4h-8.4z' fill-rule='evenodd' opacity='0.6'/>"
+  } else {
+    ""
+  }
+
+  thickness = if radius > 0 { 4.6 } else { 3.0 }
+  pupil: Html = if palette.mark(row) is none {
+    "<path d='M{x} {y}m-0.7 0h2' stroke='{palette.ink}' stroke-width='{thickness}' stroke-linecap='round'/>"
+  } else {
+    stones.scratch([cell], row, palette.ink)
+  }
+
   """
-    <g class="eye" transform="translate({x} {y})" fill="{palette.white}">
-    <circle r="{halo}" opacity="0.6"/><circle r="3.7"/>
-    <path d="M-0.7 0h2" stroke="{palette.ink}" stroke-width="{pupil}" stroke-linecap="round"/></g>
+    <g class="eye" fill="{palette.white}">{halo}<circle cx="{x}" cy="{y}" r="3.7"/>{pupil}</g>
     """
 }
 

@@ -83,6 +83,9 @@ def check(rows):
     views = {
         "tile alone": (TILES, "fill", alone),
         "tile without traces": (TILES, "fill", ".mark, .teeth, .eye { display: none }"),
+        "tile": (TILES, "fill", ".mark { display: none }"),
+        "mark alone": (".mark", "stroke", alone),
+        "mark": (".mark", "stroke", ""),
         "fringe alone": (".fringe", "fill", alone + ".fringe { stroke: none }"),
         "fringe": (".fringe", "fill", ".fringe { stroke: none }"),
     }
@@ -92,6 +95,10 @@ def check(rows):
         # A tile that was off the picture, or drawn at another size, wouldn't fill this much.
         assert abs(share["tile alone"] - FACE) < 0.02, (place, share)
         assert share["tile without traces"] > 0.99 * share["tile alone"], (place, share)
+
+        # Only tooth marks and the eye go over a tile, and they leave enough to count it by.
+        assert share["tile"] > share["tile alone"] / 3, (place, share)
+        assert share["mark"] >= share["mark alone"] / 3, (place, share)
 
     assert (whole["fringe alone"] > 0) == any(after > before for _, before, after in rows)
     assert whole["fringe"] >= 0.9 * whole["fringe alone"], whole
@@ -109,6 +116,8 @@ UNRULY = ["Ж" * 40, "a" + "\u0301\u0316" * 60, "a" + "\u0308\u0301" * 40, "@" *
 for table in [
     [("one tile", 1, 0)],
     [("beast", 1500, 100), ("up", 50, 70), ("ragged", 33, 40), ("new", 0, 4), ("gone", 9, 0)],
+    [("level", 1, 1)] * 12 + [("marked eye", 1, 0)],
+    [("row", 20, rng.randint(0, 20)) for _ in range(120)],
     [(UNRULY[i % 4], 60, 30) for i in range(21)],
     [("row", rng.randint(0, 90), rng.randint(0, 90)) for _ in range(20)],
 ]:
