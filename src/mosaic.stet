@@ -75,7 +75,7 @@ pub fn Mosaic.new(rows: [Row], worth: Worth) -> Mosaic {
     lots.push(Lot { stall, kept, bitten, patch: patches[at], has_fringe: row.grew() })
   }
 
-  check_countable(lots, plan.side)
+  if fault_in(lots, plan.side) is some(fault) { panic("{fault}") }
   Mosaic {
     side: plan.side,
     clearing: plan.clearing,
@@ -127,13 +127,25 @@ fn offset_to_middle(animal: Goat, clearing: Area) -> Cell {
 }
 
 // The geometry isn't proved, so this stops a bug in it from giving a picture that miscounts.
-fn check_countable(lots: [Lot], side: Int) {
+fn fault_in(lots: [Lot], side: Int) -> Str? {
   square = Area { x: 0, y: 0, width: side, height: side }
   var taken = Set<Cell>()
   for lot in lots {
     for cell in lot.kept + lot.bitten + lot.patch {
-      if not square.has(cell) { panic("a tile is outside the square") }
-      if not taken.add(cell) { panic("two tiles share a cell") }
+      if not square.has(cell) { return "a tile is outside the square" }
+      if not taken.add(cell) { return "two tiles share a cell" }
+    }
+
+    if not (lot.kept + lot.bitten).all(cell => lot.stall.shadow.has(cell)) {
+      return "a tile has strayed from its shadow"
     }
   }
+
+  for lot in lots {
+    for area in [lot.stall.sign, lot.stall.awning, lot.stall.fringe] {
+      if area.cells().any(cell => taken.has(cell)) { return "a stall covers a tile" }
+    }
+  }
+
+  none
 }

@@ -44,3 +44,24 @@ test "the biggest piece of the coat is a main cause's, however it's rounded" (lo
     expect any i, sizes in pieces { sizes == [biggest] and losses.max() == losses[i] }
   }
 }
+
+fn corner(area: Area) -> Cell { Cell { x: area.right() - 1, y: area.bottom() - 1 } }
+
+test "a tile that's out of place is noticed" {
+  Mosaic { side, lots, clearing, .. } = mosaic_of("a,30,20\nb,5,9")
+  other = lots[1].stall
+  (cell, fault) = each(
+    (Cell { x: side, y: 0 }, "a tile is outside the square"),
+    (Cell { x: 0, y: -1 }, "a tile is outside the square"),
+    (lots[1].kept[0], "two tiles share a cell"),
+    (lots[0].bitten[0], "two tiles share a cell"),
+    (corner(other.sign), "a stall covers a tile"),
+    (corner(other.awning), "a stall covers a tile"),
+    (corner(other.fringe), "a stall covers a tile"),
+  )
+
+  expect fault_in(lots, side) is none
+  expect fault_in([Lot { ..lots[0], patch: [cell] }, lots[1]], side) == fault
+  expect fault_in([Lot { ..lots[0], kept: [corner(clearing)] }], side)
+    == "a tile has strayed from its shadow"
+}
