@@ -36,6 +36,10 @@ claim before io.save_or_print(_, _) {
   read_table returned _ and figures.parse returned _ and not io.save_or_print called
 }
 
+// What's drawn is the whole of what was read.
+claim before figures.parse(text, _) { last read_table returned read and read == text }
+claim before picture.draw(drawn, _, _) { last figures.parse returned parsed and parsed == drawn }
+
 fn read_table(path: Path?, out: Path?) -> Text {
   claim if succeeds and out is not none { last holds_table returned false }
 
@@ -83,6 +87,9 @@ fn requested_worth(tile: Str, rows: [Row]) -> Worth {
 }
 
 fn run(options: Options) {
+  claim before read_table(_, checked) { identical(checked, options.out?.path()) }
+  claim before io.save_or_print(written, _) { identical(written, options.out?.path()) }
+
   out = options.out?.path()
   text = read_table(options.file?.path(), out) catch io.Error(e) {
     fail Failure { exit: :bad_request, message: "{e}" }

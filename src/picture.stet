@@ -18,6 +18,19 @@ import ./traces
 pub const usual_title = "What the Goat Ate"
 
 pub fn draw(figures: Figures, worth: Worth, title: Str = usual_title) -> Text {
+  // Every row is drawn once, in order, with the tiles that were laid out for it.
+  claim draw_stall.calls.size == figures.rows.size
+  claim before draw_stall(lot, row, at) {
+    at == draw_stall.calls.size
+      and figures.rows.get(at) == row
+      and Mosaic(figures.rows, worth).lots.get(at) == lot
+  }
+
+  claim draw_goat.calls.size == 1
+  claim before draw_goat(drawn, rows) {
+    drawn == Mosaic(figures.rows, worth) and rows == figures.rows
+  }
+
   square = Mosaic(figures.rows, worth)
   goat_tiles = square.lots.sum(lot => lot.patch.size)
   border = Border.around(square.side)
