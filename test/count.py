@@ -16,6 +16,25 @@ SVG = "{http://www.w3.org/2000/svg}"
 NAMES = ["Rye", "<b>&amp;", "'\"", "two\nlines", "食パン 🍞", "bell\x07", "x" * 300]
 
 
+def show(amount):
+    return f"{amount.normalize():,f}"
+
+
+def piece_sizes(patch):
+    """Tiles are ten units apart, and a shared corner joins two."""
+    places = (re.findall(r"\d+", tile.get("transform")) for tile in patch.iter(f"{SVG}rect"))
+    unvisited = {(int(x), int(y)) for x, y, _ in places}
+    sizes = []
+    while unvisited:
+        piece = [unvisited.pop()]
+        for x, y in piece:
+            near = {(x + i, y + j) for i in (-10, 0, 10) for j in (-10, 0, 10)} & unvisited
+            unvisited -= near
+            piece += near
+        sizes.append(len(piece))
+    return sizes
+
+
 def check(rows):
     with open("table.csv", "w", newline="", encoding="utf-8") as file:
         csv.writer(file).writerows((name, f"{a:f}", f"{b:f}") for name, a, b in rows)
@@ -44,6 +63,30 @@ def check(rows):
     in_order_of_loss = [tiles for _, tiles in sorted(zip(losses, bitten))]
     assert in_order_of_loss == sorted(bitten)
 
+    for (_, before, after), sign in zip(rows, groups("sign"), strict=True):
+        words = sign.findall(f"{SVG}text")[1].text.split()
+        change = {1: [f"(+{show(after - before)})"], -1: [f"(−{show(before - after)})"], 0: []}
+        assert words == [show(before), "→", show(after)] + change[after.compare(before)]
+
+    if any(losses):
+        offered = sum(before for _, before, _ in rows)
+        assert f"The goat ate {show(sum(losses))} of {show(offered)}." in border
+        most = show(max(losses))
+        assert (f"({most})." if losses.count(max(losses)) == 1 else f"({most} each).") in border
+
+    if any(bitten):
+        assert f"The goat is {sum(bitten):,} tile" in border
+        excess = sum(bitten) * worth - sum(losses)
+        gap = [(show(abs(excess)), "over" if excess > 0 else "under")] if excess else []
+        assert re.findall(r"The goat is (\S+) (over|under) the true loss", border) == gap
+
+        coat = [piece_sizes(patch) for patch in groups("patch")]
+        assert (max(losses), [max(bitten)]) in zip(losses, coat)
+
+
+# This coat once had the main cause in pieces.
+SPLIT = [(178, 125), (169, 118), (175, 168), (115, 105), (379, 327)]
+check([("row", Decimal(before), Decimal(after)) for before, after in SPLIT])
 
 rng = random.Random(1)
 for _ in range(60):
