@@ -6,6 +6,9 @@
 - It doesn't say whether growth offsets loss. Here it doesn't: the goat is all that was bitten.
 - It doesn't say whether the gold fringe measures the gain. Here it only marks it, and the row's
   sign gives the figure.
+- It says that the biggest patch names the main cause, but not what happens past 120 rows. There,
+  rows share a tint and a mark, so two such patches that touch look like one. The border still names
+  the cause.
 
 ## Rules that must always hold
 1. Every tile bitten from a shadow is in the goat once, at the same size and in the same tint, and
