@@ -85,8 +85,6 @@ fn value_of(digits: [u8]) -> Amount? {
 
   var units: Amount = 0
   for at, digit in digits {
-    invariant units == value_of_digits(digits[..at], 10)
-
     proof valued_on(digits, 10, at + 1)
     units = try Amount.of(units * 10 + i128(digit - '0'))
   }
@@ -102,7 +100,7 @@ pub fn show(amount: Amount) -> Text {
   var fraction = Int(amount % one).zero_pad(places)
   proof padded_fraction(amount % one)
   while fraction.ends_with("0") {
-    invariant are_digits(fraction) and fraction.size <= places
+    // Dropping a final zero doesn't change what the decimals are worth.
     invariant (amount % one) * Int(10).power(fraction.size) == value_of_digits(fraction, 10) * one
 
     fraction.truncate(fraction.size - 1)

@@ -75,6 +75,10 @@ pub fn Mosaic.new(rows: [Row], worth: Worth) -> Mosaic {
     lots.push(Lot { stall, kept, bitten, patch: patches[at], has_fringe: row.grew() })
   }
 
+  // The patches hold what was bitten, so what's known of the bites' total is true of the goat.
+  prove lots.map(lot => lot.patch.size) == bites
+  prove lots.sum(lot => lot.patch.size) == counts.sum(count => count.bitten)
+
   if fault_in(lots, plan.side) is some(fault) { panic("{fault}") }
   Mosaic {
     side: plan.side,

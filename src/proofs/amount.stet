@@ -38,14 +38,12 @@ proof fn shifted_point(whole: [u8], fraction: [u8], digits: [u8]) {
   claim value_of_digits(digits, 10) * Int(10).power(fraction.size)
     == value_of_digits(whole + fraction, 10) * one
 
-  one_is_power()
   if fraction.size <= 18 {
     zeros_value(repeated_byte('0', 18 - kept))
     joined_value(whole + fraction, repeated_byte('0', 18 - kept))
     power_of_sum(10, 18 - kept, kept)
   } else {
     zeros_value(fraction[18..])
-    prove digits + fraction[18..] == whole + fraction
     joined_value(digits, fraction[18..])
     power_of_sum(10, fraction.size - 18, 18)
   }
@@ -70,19 +68,13 @@ proof fn read_in_parts(text: [u8], grouped: [u8], fraction: [u8]) {
   }
 
   digits_without_commas(grouped)
-  prove digits_in(fraction) == fraction
-  prove digits_in(text) == digits_in(unsigned)
   prove unsigned == grouped or unsigned == grouped + ['.'] + fraction
-  prove digits_in(grouped + ['.'] + fraction) == digits_in(grouped) + fraction
 }
 
 proof fn padded_fraction(units: Int) {
   require 0 <= units < one
   claim zero_padded(units, 18).size == 18 and are_digits(zero_padded(units, 18))
   claim value_of_digits(zero_padded(units, 18), 10) == units and Int(10).power(18) == one
-
-  number_reads_back(units, 18)
-  one_is_power()
 }
 
 proof fn written_in_parts(amount: Int, whole: [u8], fraction: [u8]) {
