@@ -75,6 +75,13 @@ test "a table that's piped in isn't overwritten, with or without its header" wit
   })
 }
 
+test "a table that's sorted on its way in isn't overwritten" with scenarios {
+  with_tool(() => {
+    expect run_command("-o in.csv", input: "loaf,baked,sold\nBun,6,8\nRye,12,7\n").exit_code == 2
+    expect read_file("in.csv") == bakery
+  })
+}
+
 test "an earlier picture is replaced, though it's longer than the table" with scenarios {
   with_tool(() => {
     expect run_command("in.csv -o old.svg") == CommandResult {}
