@@ -82,6 +82,16 @@ test "a table that's sorted on its way in isn't overwritten" with scenarios {
   })
 }
 
+// Any file can be made into a table on its way through a pipe, as by cut, iconv or gunzip.
+test "a piped run spares a file of any other bytes" (first: u8, rest: List<u8>) with scenarios {
+  with_tool(() => {
+    original = [first] + rest
+    scenarios.write_file("source", original)
+    expect run_command("-o source", input: bakery).exit_code == 2
+    expect scenarios.read_file_bytes("source") == original
+  })
+}
+
 test "an earlier picture is replaced, though it's longer than the table" with scenarios {
   with_tool(() => {
     expect run_command("in.csv -o old.svg") == CommandResult {}

@@ -27,6 +27,11 @@ refused '"$PROGRAM" - -o link.svg < in.csv'
 refused '"$PROGRAM" -o in.csv <> in.csv'
 refused '{ read -r header; "$PROGRAM" -o in.csv; } < in.csv'
 refused 'cat in.csv | "$PROGRAM" -o in.csv'
+refused 'tr a-z A-Z < in.csv | "$PROGRAM" -o link.svg'
+refused 'tr a-z A-Z < in.csv | "$PROGRAM" /dev/stdin -o in.csv'
+refused '"$PROGRAM" /dev/stdin -o in.csv < in.csv'
+mkfifo pipe
+refused 'tr a-z A-Z < in.csv > pipe & "$PROGRAM" pipe -o in.csv'
 
 # Any other file may be replaced, and a stream is never mistaken for the table.
 "$PROGRAM" -o saved.svg < in.csv
