@@ -46,5 +46,6 @@
   name that spills out of its sign goes under the tiles.
 - A long name is cut short on its sign and in the border. Figures never are.
 - The same table and options always give the same picture.
-- `--out` can't be the table, whether that's named or redirected to standard input. Nor can it be a
-  file that ends with the very bytes that were read, as in `cat x.csv | goat -o x.csv`.
+- `--out` can't be the table. One that comes on standard input or through a named pipe could be from
+  any file, so then `--out` only replaces an empty file, or a picture that begins with
+  `<svg xmlns="`, as this program's do.

@@ -41,35 +41,38 @@ claim before figures.parse(text, _) { last read_table returned read and read == 
 claim before picture.draw(drawn, _, _) { last figures.parse returned parsed and parsed == drawn }
 
 fn read_table(path: Path?, out: Path?) -> Text {
-  claim if succeeds and out is not none { last holds_table returned false }
+  claim if succeeds and out is not none { check_output returned _ }
+  claim before check_output(file, source) { identical(some(file), out) and identical(source, path) }
 
   bytes = io.reader_or_stdin(path).read_all()
-  if out is some(output) and holds_table(output, path, bytes) {
-    fail Failure { exit: :bad_request, message: "--out would overwrite the table" }
-  }
-
+  if out is some(output) { check_output(output, path) }
   bytes.into_text() else fail Failure { exit: :bad_table, message: "the table isn't UTF-8 text" }
 }
 
-// Whether the table came from this file. `source` is none for standard input.
-fn holds_table(file: Path, source: Path?, bytes: [u8]) -> Bool {
-  found = io.stat(file) else return false
-  if found.kind is not :file { return false }
+// Fails if the table may have come from this file. `source` is none for standard input.
+fn check_output(file: Path, source: Path?) {
+  if not has_contents(file) { return }
 
-  is_source = match source {
-    some(path) => io.is_same_file(path, file)
-    none => Stdin.stat_file() is :ok(input) and input.is_same_file(found)
+  if source is some(path) and has_contents(path) {
+    if io.is_same_file(path, file) {
+      fail Failure { exit: :bad_request, message: "--out would overwrite the table" }
+    }
+  } else if not is_picture(file) {
+    // A stream doesn't say where its bytes came from, or what was done to them on the way.
+    message = "--out would overwrite a file that isn't a picture, and may be the table"
+    fail Failure { exit: :bad_request, message }
   }
-
-  // A pipe doesn't say where its bytes came from, and may have skipped the first lines.
-  is_source or ends_with(file, found.size, bytes)
 }
 
-// A file that can't be read may still be replaced, and is taken to end some other way.
-fn ends_with(file: Path, size: Int, bytes: [u8]) -> Bool {
-  if bytes.is_empty() or size < bytes.size { return false }
-  opened = io.open(file) catch io.Error { reason: :denied, .. } { return false }
-  opened.read_exact(size - bytes.size, bytes.size) is some(ending) and ending == bytes
+// It's false for a pipe or a device.
+fn has_contents(path: Path) -> Bool {
+  io.stat(path) is some(found) and found.kind is :file and found.size > 0
+}
+
+// No table begins this way, since a quote can't be in the middle of a cell.
+fn is_picture(file: Path) -> Bool {
+  opening = `<svg xmlns="`
+  io.open(file).read_exact(0, opening.size) is some(start) and start == opening.bytes
 }
 
 fn requested_worth(tile: Str, rows: [Row]) -> Worth {

@@ -4,9 +4,15 @@ import server/scenarios {
 }
 
 const bakery = "loaf,baked,sold\nRye,12,7\nBun,6,8\n"
+const old_picture = `<svg xmlns="http://www.w3.org/2000/svg"/>`
 
 fn with_tool(scene: fn()) {
-  scenarios.run(main, autostart: false, files: [("in.csv", bakery), ("old.svg", "old")], scene)
+  scenarios.run(
+    main,
+    autostart: false,
+    files: [("in.csv", bakery), ("old.svg", old_picture)],
+    scene,
+  )
 }
 
 fn refusal(exit_code: u8, message: Str) -> CommandResult {
@@ -62,7 +68,7 @@ test "a refusal says why, and harms no file" with scenarios {
     expect run_command("in.csv -o ./in.csv") == refusal(2, "--out would overwrite the table")
     expect run_command("in.csv -o no/new.svg")
       == refusal(3, `couldn't write the picture: "no/new.svg": no such file or folder`)
-    expect read_file("old.svg") == "old" and read_file("in.csv") == bakery
+    expect read_file("old.svg") == old_picture and read_file("in.csv") == bakery
   })
 }
 
@@ -70,7 +76,7 @@ test "a table that's piped in isn't overwritten, with or without its header" wit
   with_tool(() => {
     piped = each(bakery, bakery.trim_prefix("loaf,baked,sold\n"))
     expect run_command(each("-o in.csv", "- -o in.csv"), input: piped)
-      == refusal(2, "--out would overwrite the table")
+      == refusal(2, "--out would overwrite a file that isn't a picture, and may be the table")
     expect read_file("in.csv") == bakery
   })
 }

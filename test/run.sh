@@ -33,9 +33,17 @@ refused '"$PROGRAM" /dev/stdin -o in.csv < in.csv'
 mkfifo pipe
 refused 'tr a-z A-Z < in.csv > pipe & "$PROGRAM" pipe -o in.csv'
 
-# Any other file may be replaced, and a stream is never mistaken for the table.
-"$PROGRAM" -o saved.svg < in.csv
-cmp saved.svg printed.svg
+# A table that's named may replace any other file, even a copy of itself.
+cp in.csv copy.csv
+"$PROGRAM" in.csv -o copy.csv
+cmp copy.csv printed.svg
+
+# One on standard input may replace an empty file or a picture, or go to a stream.
+: > empty.svg
+for out in empty.svg saved.svg; do
+  "$PROGRAM" -o "$out" < in.csv
+  cmp "$out" printed.svg
+done
 "$PROGRAM" -o /dev/stdout < in.csv | cmp - printed.svg
 "$PROGRAM" -o /dev/null < in.csv
 
