@@ -1,0 +1,67 @@
+#!/usr/bin/env python3
+"""Has Chromium set the words in the built program's pictures, and checks where the letters fall."""
+import json
+import os
+import re
+import shutil
+import subprocess
+import sys
+import unicodedata
+from urllib.parse import unquote
+
+# For each line of each picture, this prints its text and the middle of each of its characters.
+MEASURE = """
+const lines = [...document.querySelectorAll("text")].map(line => ({
+  text: line.textContent,
+  middles: Array.from({length: line.getNumberOfChars()}, (_, i) => {
+    const box = line.getExtentOfChar(i);
+    return box.x + box.width / 2;
+  }),
+}));
+document.documentElement.textContent = "lines=" + encodeURIComponent(JSON.stringify(lines));
+"""
+
+
+def draw(rows, *options):
+    table = "".join(",".join(f'"{cell}"' for cell in row) + "\n" for row in rows)
+    return subprocess.check_output([os.environ["PROGRAM"], *options], input=table, encoding="utf-8")
+
+
+def measure(pictures, css):
+    with open("page.html", "w", encoding="utf-8") as page:
+        page.write(f"<meta charset=utf-8><style>{css}</style>{pictures}<script>{MEASURE}</script>")
+    flags = ["--headless", "--no-sandbox", "--user-data-dir=profile", "--dump-dom"]
+    printed = subprocess.run(
+        [CHROMIUM, *flags, "page.html"], capture_output=True, text=True, check=True, timeout=300
+    ).stdout
+    lines = json.loads(unquote(re.search(r"lines=([^<]*)", printed)[1]))
+    assert len(lines) == pictures.count("<text") > 0
+    return lines
+
+
+def is_own(char):
+    """Whether the program wrote this. The names and headings in these tests have no such letters."""
+    return "!" <= char <= "~" or char in "→−"
+
+
+def check_order(pictures):
+    """The program's own words and figures run left to right, and a name stays in its place."""
+    for line in measure(pictures, "text { white-space: pre }"):
+        shown = [
+            (char, middle)
+            for char, middle in zip(line["text"], line["middles"], strict=True)
+            if unicodedata.category(char)[0] in "LNPS"
+        ]
+        for i, (char, middle) in enumerate(shown):
+            if is_own(char):
+                assert all(x <= middle for _, x in shown[:i]), ascii(line["text"])
+                assert all(x >= middle for _, x in shown[i:]), ascii(line["text"])
+
+
+CHROMIUM = shutil.which("chromium")
+if CHROMIUM is None:
+    with open(os.environ["SKIP_FILE"], "w") as reason:
+        reason.write("Chromium isn't installed")
+    sys.exit()
+
+check_order(draw([("לחם", "נאפו", "נמכרו"), ("שיפון", 30, 30)]))
