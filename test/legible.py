@@ -2,6 +2,7 @@
 """Has Chromium set the words in the built program's pictures, and checks where the letters fall."""
 import json
 import os
+import random
 import re
 import shutil
 import subprocess
@@ -46,7 +47,8 @@ def is_own(char):
 
 def check_order(pictures):
     """The program's own words and figures run left to right, and a name stays in its place."""
-    for line in measure(pictures, "text { white-space: pre }"):
+    with_tooltips = pictures.replace("title>", "text>")
+    for line in measure(with_tooltips, "text { white-space: pre }"):
         shown = [
             (char, middle)
             for char, middle in zip(line["text"], line["middles"], strict=True)
@@ -65,3 +67,19 @@ if CHROMIUM is None:
     sys.exit()
 
 check_order(draw([("לחם", "נאפו", "נמכרו"), ("שיפון", 30, 30)]))
+
+# Letters and digits of each direction, all of Unicode's direction controls, and paragraph breaks.
+TURNING = "אבجد٣۴жé«\u061c\u200e\u200f\u202a\u202b\u202c\u202d\u202e\u2066\u2067\u2068\u2069\n\x85\u2029"
+rng = random.Random(1)
+
+
+def turning_name():
+    return "".join(rng.choices(TURNING, k=rng.choice([1, 4, 90]))) + rng.choice("אجж")
+
+
+def turning_picture():
+    rows = [(turning_name(), 34, after) for after in [21, rng.choice([21, 30]), 50]]
+    return draw([("", turning_name(), turning_name())] + rows, "--header")
+
+
+check_order("".join(turning_picture() for _ in range(30)))
