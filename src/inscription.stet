@@ -2,6 +2,7 @@
 import unicode
 import ./amount { Amount }
 import ./figures { Figures, Row }
+import ./lettering
 import ./rounding { Worth, is_nearest }
 import ./tally { lost }
 
@@ -28,7 +29,7 @@ pub fn verdict(rows: [Row]) -> Text {
   Verdict { eaten, offered, most, causes } = Verdict(rows)
   if eaten == 0 { return "Nothing was lost, so there is no goat." }
 
-  cause = match causes.map(row => unicode.truncate(row.name, 30)) {
+  cause = match causes.map(row => excerpt(row.name, 30)) {
     [only] => "Main cause: {only} ({amount.show(most)})."
     [first, second] => "Main causes: {first} and {second} ({amount.show(most)} each)."
     else => "{causes.size.with_commas()} rows tie for main cause ({amount.show(most)} each)."
@@ -82,5 +83,7 @@ pub fn rounding_line(rows: [Row], worth: Worth, goat_tiles: Int) -> Text {
 pub fn key(figures: Figures) -> Text {
   (before, after) = figures.headings
   fringe = if figures.rows.any(row => row.grew()) { " A gold fringe marks growth." } else { "" }
-  "Signs read {unicode.truncate(before, 20)} → {unicode.truncate(after, 20)}.{fringe}"
+  "Signs read {excerpt(before, 20)} → {excerpt(after, 20)}.{fringe}"
 }
+
+fn excerpt(words: Str, columns: Int) -> Text { lettering.isolate(unicode.truncate(words, columns)) }

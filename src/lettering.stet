@@ -38,6 +38,22 @@ pub fn Line.shorten(self, name: Str) -> Text {
   )
 }
 
+// Makes the table's words safe to set in a line of ours. A viewer would let Hebrew or Arabic turn
+// the figures and arrows beside it round, unless it's between Unicode's isolating marks.
+pub fn isolate(words: Str) -> Text {
+  if words.is_ascii() { return words }
+
+  var inside = ""
+  for c in words.chars {
+    // A paragraph break, or such a mark of its own, would move the end of the isolation.
+    if c is not '\u{2066}'..='\u{2069}' {
+      inside.push_char(if c.is_space() { ' ' } else { c })
+    }
+  }
+
+  "\u{2068}{inside}\u{2069}"
+}
+
 const usual_ems = 0.56
 
 // The viewer chooses the font, so this is a generous guess at the text's width.

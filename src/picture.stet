@@ -91,13 +91,13 @@ fn draw_stall(lot: Lot, row: Row, at: Size) -> Html {
 
   """
     <g class="stall">
-    <title>{row.name}: {change(row)}</title>
+    {tooltip(row)}
     {awning.draw(lot.stall.awning, tint, lot.has_fringe)}
     {fringe}
     {stones.bed(lot.kept + lot.bitten, palette.mix(tint, palette.white, 0.55), 0.5)}
-    {counted("kept", lot.kept, tint, "{row.name}, left")}
+    {counted("kept", lot.kept, tint, row, "left")}
     {stones.scratch(lot.kept, at, palette.white)}
-    {counted("bitten", lot.bitten, palette.pale(tint), "{row.name}, bitten")}
+    {counted("bitten", lot.bitten, palette.pale(tint), row, "bitten")}
     {stones.scratch(lot.bitten, at, tint)}
     {traces.tooth_marks(lot.kept, lot.bitten, palette.pale(tint))}
     </g>
@@ -109,12 +109,16 @@ fn draw_sign(sign: Area, row: Row) -> Html {
   name = Line.within(sign, baseline: 0.45, size: 0.5)
   """
     <g class="sign">
-    <title>{row.name}: {change(row)}</title>
+    {tooltip(row)}
     {name.carve(name.shorten(row.name), is_bold: true)}
     {Line.within(sign, baseline: 0.88, size: 0.38).carve(change(row))}
     </g>
 
     """
+}
+
+fn tooltip(row: Row) -> Html {
+  "<title>{lettering.isolate(row.name)}: {change(row)}</title>"
 }
 
 // The row's own figures, which are never rounded.
@@ -130,7 +134,7 @@ fn change(row: Row) -> Text {
 fn draw_goat(square: Mosaic, rows: [Row]) -> Html {
   patches: List<Html> = List.filled_by(rows.size, at => {
     patch = square.lots[at].patch
-    tiles = counted("patch", patch, palette.tint(at), "{rows[at].name}, in the goat")
+    tiles = counted("patch", patch, palette.tint(at), rows[at], "in the goat")
     Html.join([tiles, stones.scratch(patch.filter(cell => square.eye != cell), at, palette.white)])
   })
 
@@ -153,7 +157,8 @@ fn draw_goat(square: Mosaic, rows: [Row]) -> Html {
 }
 
 // A group of tiles that a reader can count. Pointing at it shows the answer.
-fn counted(kind: Literal, cells: [Cell], color: Color, label: Str) -> Html {
+fn counted(kind: Literal, cells: [Cell], color: Color, row: Row, fate: Str) -> Html {
+  label = "{lettering.isolate(row.name)}, {fate}"
   tiles: List<Html> = cells.map(cell => stones.tile(cell, color, 0.025))
   "<g class='{kind}'><title>{label}: {cells.size.with_noun("tile", "tiles")}</title>{tiles}</g>\n"
 }
