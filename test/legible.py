@@ -10,10 +10,18 @@ import sys
 import unicodedata
 from urllib.parse import unquote
 
-# For each line of each picture, this prints its text and the middle of each of its characters.
+# For each line, this prints its text, its span, its room and the middle of each of its characters.
+# A sign's room is as wide as its awning, and the border's as its slab.
 MEASURE = """
+const span = shape => [shape.getBBox().x, shape.getBBox().x + shape.getBBox().width];
+const room = group => {
+  const all = selector => [...group.closest("svg").querySelectorAll(selector)];
+  return all(".awning")[all(".sign").indexOf(group)] ?? all(".border > rect").at(-1);
+};
 const lines = [...document.querySelectorAll("text")].map(line => ({
   text: line.textContent,
+  span: span(line),
+  room: span(room(line.parentNode)),
   middles: Array.from({length: line.getNumberOfChars()}, (_, i) => {
     const box = line.getExtentOfChar(i);
     return box.x + box.width / 2;
@@ -60,6 +68,13 @@ def check_order(pictures):
                 assert all(x >= middle for _, x in shown[i:]), ascii(line["text"])
 
 
+def check_fit(pictures, css=""):
+    """Each line stays in its room, give or take half a tile for a letter that leans out."""
+    for line in measure(pictures, css):
+        (left, right), (start, end) = line["span"], line["room"]
+        assert start - 5 <= left < right <= end + 5, (line["text"], line["span"], line["room"], css)
+
+
 CHROMIUM = shutil.which("chromium")
 if CHROMIUM is None:
     with open(os.environ["SKIP_FILE"], "w") as reason:
@@ -83,3 +98,5 @@ def turning_picture():
 
 
 check_order("".join(turning_picture() for _ in range(30)))
+
+check_fit(draw([("Rye", 30, 14)], "--title", "ЧТО СЪЕЛА НАША КОЗА В ПРОШЛОМ МЕСЯЦЕ, ЯНВАРЬ 2027"))
