@@ -100,3 +100,17 @@ def turning_picture():
 check_order("".join(turning_picture() for _ in range(30)))
 
 check_fit(draw([("Rye", 30, 14)], "--title", "ЧТО СЪЕЛА НАША КОЗА В ПРОШЛОМ МЕСЯЦЕ, ЯНВАРЬ 2027"))
+
+# The viewer chooses the font. On Linux, serif is usually DejaVu, which is far wider than Times.
+LETTERS = [chr(code) for code in range(0x23, 0x7F)] + list("ЖЩшΩŒæ—‰⸻﷽ஔ食🍞")
+
+
+def wide_picture(letters):
+    names = [letter * rng.choice([2, 5, 8, 12, 20, 60]) for letter in letters]
+    rows = [(name, 3 * 10**17 // len(names), 10**15 + i) for i, name in enumerate(names)]
+    return draw([("", *names[-2:])] + rows, "--header", f"--title={names[1]}", f"--tile={10**15}")
+
+
+wide = "".join(wide_picture(LETTERS[i::20]) for i in range(20))
+for css in ["", "text { font-family: 'DejaVu Serif', serif }"]:
+    check_fit(wide, css)
