@@ -42,8 +42,9 @@
 - Stalls are placed by size, and tinted by their order in the table. After 12 rows the tints repeat
   with a mark on each tile, and after 120 the marks repeat too. On the eye's tile, the mark is the
   pupil.
-- Only tooth marks and the eye are painted over a counted tile, and at least a third of it shows. A
-  name that spills out of its sign goes under the tiles.
+- Only tooth marks and the eye are painted over a counted tile, and at least a third of it shows.
+- A line of words that might not fit its sign or the border is given a length, and the viewer
+  squeezes or stretches its letters to that. A tall stack of accents goes under the tiles.
 - A long name is cut short on its sign and in the border. Figures never are.
 - The same table and options always give the same picture.
 - `--out` can't be the table. One that comes on standard input or through a named pipe could be from

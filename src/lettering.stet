@@ -23,12 +23,25 @@ pub fn Line.within(area: Area, baseline: F64, size: F64) -> Line {
 
 // Shrinks the letters as far as it takes, so that no figure is ever cut short.
 pub fn Line.carve(self, text: Str, is_bold: Bool = false) -> Html {
-  size = min(@size, @width / max(ems(text), 1.0))
+  guess = ems(text)
+  size = min(@size, @width / max(guess, 1.0))
   weight = if is_bold { 700 } else { 400 }
   x = @middle.to_fixed(1)
   y = @baseline.to_fixed(1)
-  "<text x='{x}' y='{y}' font-size='{size.to_fixed(2)}' font-weight='{weight}' fill='{palette.ink}'>{text}</text>"
+  if text.chars.all(is_familiar) and size * guess * widest_share <= @width {
+    return "<text x='{x}' y='{y}' font-size='{size.to_fixed(2)}' font-weight='{weight}' fill='{palette.ink}'>{text}</text>"
+  }
+
+  // The guess could be far enough out to matter, so the viewer is given a length to fit them to.
+  length = (size * guess * usual_share).to_fixed(1)
+  "<text x='{x}' y='{y}' font-size='{size.to_fixed(2)}' font-weight='{weight}' fill='{palette.ink}' textLength='{length}' lengthAdjust='spacingAndGlyphs'>{text}</text>"
 }
+
+// The real width of familiar characters, as a share of what `ems` guesses. Others have no limit.
+const usual_share = 0.9
+const widest_share = 1.5
+
+fn is_familiar(c: Char) -> Bool { c is ' '..='~' | '→' | '−' | '…' }
 
 // Cuts a name short if it would have to shrink to less than half its size.
 pub fn Line.shorten(self, name: Str) -> Text {
@@ -58,17 +71,23 @@ const usual_ems = 0.56
 
 // The viewer chooses the font, so this is a generous guess at the text's width.
 fn ems(text: Str) -> F64 {
+  shown = text.words().list().join(" ")
   var total = 0.0
-  for c in text.chars {
-    total += match c {
-      ' ' | ',' | '.' | 'i' | 'l' => 0.33
-      'M' | 'W' | 'm' | 'w' | '→' | '…' => 1.05
-      'A'..='Z' => 0.76
-      else => usual_ems * F64(unicode.char_width(c))
+  for letter in unicode.graphemes(shown) {
+    total += match letter {
+      " " | "," | "." | "i" | "l" => 0.33
+      "M" | "W" | "m" | "w" | "@" | "%" | "&" | "→" | "…" => 1.05
+      _ if letter.chars.any(unicode.is_upper) => 0.76
+      else => usual_ems * F64(unicode.display_width(letter))
     }
   }
 
   total
+}
+
+test "what a viewer shows as one character isn't stretched to the width of several" {
+  expect ems(" a   \n b ") == ems("a b")
+  expect ems("👩\u{200d}🍳") == ems("🍳")
 }
 
 test "a long line shrinks, and only a very long name is cut" {
