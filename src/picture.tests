@@ -224,6 +224,11 @@ test "tints and marks match through all 120 of them, and beyond" {
   expect_traceable(svg_of(List.filled_by(125, i => "row,{2 + i % 3},1\n").join("")))
 }
 
+test "two lesser patches, 120 rows apart, don't look like one that outgrows the main cause's" {
+  coat = looks(svg_of("a,5,1\n" + "level,1,1\n".repeat(119) + "b,5,1\nmain,6,1"), "patch")
+  expect not coat[0][0].matches(coat[120][0])
+}
+
 test "an eye on a marked tile has that mark for its pupil, in ink" {
   svg = svg_of("level,1,1\n".repeat(12) + "marked,2,1")
   expect_traceable(svg)
