@@ -62,6 +62,8 @@ fn hex(code: Str) -> Color {
   colors.parse(code) else panic("the palette's colors are valid")
 }
 
-test "the first 120 rows all look different" {
-  expect Set.of(List.filled_by(120, row => "{tint(row)} {mark(row) else "plain"}")).size == 120
+// So many rows make a picture of some 300 MB.
+test "no two of 49,080 rows look alike" {
+  looks = List.filled_by(49_080, row => "{tint(row)} {mark(row) else "plain"}")
+  expect Set.of(looks).size == looks.size
 }

@@ -208,7 +208,7 @@ fn expect_traceable(svg: Str) {
     expect (kept[row] + patch).all(tile => tile.matches(own))
     expect bitten[row].all(tile => tile.mark == own.mark and is_pale_of(tile.color, own.color))
     for other, shadow in kept {
-      if (other - row) % 120 != 0 { expect not patch.any(tile => tile.matches(shadow[0])) }
+      if other != row { expect not patch.any(tile => tile.matches(shadow[0])) }
     }
   }
 }
@@ -220,8 +220,8 @@ test "each of the goat's tiles has its own shadow's tint and mark, and no other'
   expect_traceable(svg_of(rows.map(((before, after)) => "row,{before + 1},{after + 1}\n").join("")))
 }
 
-test "tints and marks match through all 120 of them, and beyond" {
-  expect_traceable(svg_of(List.filled_by(125, i => "row,{2 + i % 3},1\n").join("")))
+test "so it is through a dozen rounds of the tints" {
+  expect_traceable(svg_of(List.filled_by(144, i => "row,{2 + i % 3},1\n").join("")))
 }
 
 test "two lesser patches, 120 rows apart, don't look like one that outgrows the main cause's" {
