@@ -6,9 +6,9 @@
 - It doesn't say whether growth offsets loss. Here it doesn't: the goat is all that was bitten.
 - It doesn't say whether the gold fringe measures the gain. Here it only marks it, and the row's
   sign gives the figure.
-- It says that the biggest patch names the main cause, but not what happens past 120 rows. There,
-  rows share a tint and a mark, so two such patches that touch look like one. The border still names
-  the cause.
+- It gives each shadow a tint, but only about 12 can be told apart. Further rows repeat them, with
+  marks. So in a long table, two touching patches of one tint can look like the biggest at a glance,
+  and it takes the marks to part them. The alternative is to gather small causes into one "other".
 
 ## Rules that must always hold
 1. Every tile bitten from a shadow is in the goat once, at the same size and in the same tint, and
@@ -40,8 +40,8 @@
 - The goat has a kid's build up to a loss of 5%, and a beast's from 45%, when it fills the clearing.
   One of about 100 tiles or fewer is a hand-drawn kid.
 - Stalls are placed by size, and tinted by their order in the table. After 12 rows the tints repeat
-  with a mark on each tile, and after 120 the marks repeat too. On the eye's tile, the mark is the
-  pupil.
+  with a mark on each tile, and after 49,080 the marks repeat too. On the eye's tile, the mark is
+  the pupil.
 - Only tooth marks and the eye are painted over a counted tile, and at least a third of it shows.
 - A line of words that might not fit its sign or the border is given a length, and the viewer
   squeezes or stretches its letters to that. A tall stack of accents goes under the tiles.

@@ -43,7 +43,41 @@ const marks = [
   "m-2 1l2 -2.5l2 2.5",
 ]
 
-pub fn mark(row: Size) -> Str? { marks.get(row / tints.size % (marks.size + 1) - 1) }
+// After those, a mark is some of the strokes of a four-paned window: eight round its frame, and
+// then four bars. Each ends where it began, at the tile's middle.
+const window = [
+  "m-2.5 -2.5h2.5m0 2.5",
+  "m0 -2.5h2.5m-2.5 2.5",
+  "m2.5 -2.5v2.5m-2.5 0",
+  "m2.5 0v2.5m-2.5 -2.5",
+  "m0 2.5h2.5m-2.5 -2.5",
+  "m-2.5 2.5h2.5m0 -2.5",
+  "m-2.5 0v2.5m2.5 -2.5",
+  "m-2.5 -2.5v2.5m2.5 0",
+  "m0 -2.5v2.5",
+  "m2.5 0h-2.5",
+  "m0 2.5v-2.5",
+  "m-2.5 0h2.5",
+]
+
+// The ways to choose strokes. Some of the frame is always drawn, since bars alone are in `marks`.
+const frames = 255
+const crossbars = 16
+
+pub fn mark(row: Size) -> Text? {
+  round = row / tints.size % (1 + marks.size + frames * crossbars)
+  if round == 0 { return none }
+  if round <= marks.size { return marks[round - 1] }
+
+  choice = round - marks.size - 1
+  bits = (choice % frames + 1) | ((choice / frames) << 8)
+  var strokes = ""
+  for i, stroke in window {
+    if (bits >> i) & 1 == 1 { strokes.add(stroke) }
+  }
+
+  strokes
+}
 
 pub fn pale(color: Color) -> Color { mix(color, white, 0.85) }
 

@@ -118,6 +118,7 @@ for table in [
     [("beast", 1500, 100), ("up", 50, 70), ("ragged", 33, 40), ("new", 0, 4), ("gone", 9, 0)],
     [("level", 1, 1)] * 12 + [("marked eye", 1, 0)],
     [("row", 20, rng.randint(0, 20)) for _ in range(120)],
+    [("level", 1, 1)] * 120 + [("window", 3, 1)] * 24,
     [(UNRULY[i % 4], 60, 30) for i in range(21)],
     [("row", rng.randint(0, 90), rng.randint(0, 90)) for _ in range(20)],
 ]:
