@@ -44,6 +44,9 @@ pub fn parse(text: Str) -> Amount {
     }
   }
 
+  // A blank, or a dash, is never taken for 0.
+  claim if succeeds { digits_in(text).size > 0 }
+
   // A plain number of up to 18 digits on each side of its point is never refused.
   claim if is_plain(text) { succeeds }
 

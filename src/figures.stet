@@ -18,6 +18,9 @@ pub data Unreadable { message: Text }
 
 // The first row is a header if `has_header` says so, or if it has words where the amounts go.
 pub fn parse(text: Str, has_header: Bool = false) -> Figures {
+  // Damaged CSV is refused, and not read as far as the damage.
+  claim if csv.rows(text, ',') fails _ { fails }
+
   claim if succeeds and csv.rows(text, ',') returns written {
     are_rows_of(result.rows, written.filter(cells => is_filled(cells)), has_header)
   }
@@ -28,6 +31,7 @@ pub fn parse(text: Str, has_header: Bool = false) -> Figures {
 
   var reader = csv.reader(text, ','), figures = Figures { rows: [] }
   var is_first = true, total: Amount = 0
+  spec max_cells = reader.max_cells
   spec var seen: [List<Text>] = []
   spec whole = csv.table_of(csv.without_bom(text, true), ',')
   while (reader.next() catch e { fail refusal(e.line, "{e.kind.message()}") }) {
@@ -36,6 +40,11 @@ pub fn parse(text: Str, has_header: Bool = false) -> Figures {
     invariant reader.separator_byte() == ',' and not reader.is_exact()
     invariant seen.size <= whole.size and csv.has_same_cells(seen, whole[..seen.size])
     invariant whole[seen.size..] == csv.table_of(reader.remaining(), ',')
+    invariant reader.max_cells == max_cells and reader.names.size == 0
+    invariant if csv.is_table(reader.remaining(), ',', max_cells) {
+      csv.is_table(csv.without_bom(text, true), ',', max_cells)
+    }
+
     invariant is_first == (filled.size == 0)
     invariant total == figures.rows.sum(row => row.before)
     invariant are_rows_of(figures.rows, filled, has_header)
@@ -107,6 +116,9 @@ fn is_blank(cells: [Text]) -> Bool {
 }
 
 fn is_word(cell: Str) -> Bool {
+  // So a row of figures is never dropped as a header.
+  claim if trimmed(cell).first() is some('0'..='9' | '.' | '-') { not result }
+
   unicode.trim(cell).chars.first() is some(c) and unicode.is_letter(c)
 }
 
