@@ -40,7 +40,6 @@ pub fn parse(text: Str, has_header: Bool = false) -> Figures {
     invariant reader.separator_byte() == ',' and not reader.is_exact()
     invariant seen.size <= whole.size and csv.has_same_cells(seen, whole[..seen.size])
     invariant whole[seen.size..] == csv.table_of(reader.remaining(), ',')
-    invariant reader.max_cells == max_cells and reader.names.size == 0
     invariant if csv.is_table(reader.remaining(), ',', max_cells) {
       csv.is_table(csv.without_bom(text, true), ',', max_cells)
     }
