@@ -9,6 +9,11 @@
 - It gives each shadow a tint, but only about 12 can be told apart. Further rows repeat them, with
   marks. So in a long table, two touching patches of one tint can look like the biggest at a glance,
   and it takes the marks to part them. The alternative is to gather small causes into one "other".
+- It doesn't say how to tell a header. A first row such as `Rye,N/A,N/A` or `Rye,R120,R100` looks
+  like `item,Q1,Q2`, so it's taken for one and gets no stall, though it would be refused further
+  down. The alternative is to ask for `--header` whenever there is one.
+- It says that a good month gets a tiny kid. A loss of 1 in 100,000 is under half a tile, so here it
+  gets no goat. The alternative is a goat of one tile, which would overstate that loss twentyfold.
 
 ## Rules that must always hold
 1. Every tile bitten from a shadow is in the goat once, at the same size and in the same tint, and
@@ -25,7 +30,8 @@
 ## Other rules
 - A row has exactly three cells. Blank rows are skipped, a blank name is refused, and rows with the
   same name stay separate.
-- The first row is a header if both of its amounts begin with a letter.
+- The first row is a header if both of its amounts begin with a letter. Blank rows such as `,,`
+  don't count as the first, even with `--header`.
 - Commas in an amount must mark thousands, as in `"1,200"`. A decimal comma, a currency sign or an
   exponent is refused.
 - An amount has at most 18 decimal places. It can't exceed 10^18, and nor can the first amounts' sum.
@@ -44,7 +50,9 @@
   the pupil.
 - Only tooth marks and the eye are painted over a counted tile, and at least a third of it shows.
 - A line of words that might not fit its sign or the border is given a length, and the viewer
-  squeezes or stretches its letters to that. A tall stack of accents goes under the tiles.
+  squeezes or stretches its letters to that. A tall stack of accents goes under the tiles, but can
+  cross other signs and the border.
+- A name or heading in a right-to-left script keeps its place in a line that reads left to right.
 - A long name is cut short on its sign and in the border. Figures never are.
 - The same table and options always give the same picture.
 - `--out` can't be the table. One that comes on standard input or through a named pipe could be from

@@ -96,7 +96,7 @@ fn hex(code: Str) -> Color {
   colors.parse(code) else panic("the palette's colors are valid")
 }
 
-// So many rows make a picture of some 300 MB.
+// So many rows make a picture of hundreds of megabytes.
 test "no two of 49,080 rows look alike" {
   looks = List.filled_by(49_080, row => "{tint(row)} {mark(row) else "plain"}")
   expect Set.of(looks).size == looks.size
