@@ -1,19 +1,7 @@
 # Notes
 
 ## Open questions about the spec
-- It asks for a tile for each unit, and also for a stated worth and rounding. So a tile is worth 1
-  where that's exact and can be counted, and otherwise the program picks a round worth.
-- It doesn't say whether growth offsets loss. Here it doesn't: the goat is all that was bitten.
-- It doesn't say whether the gold fringe measures the gain. Here it only marks it, and the row's
-  sign gives the figure.
-- It gives each shadow a tint, but only about 12 can be told apart. Further rows repeat them, with
-  marks. So in a long table, two touching patches of one tint can look like the biggest at a glance,
-  and it takes the marks to part them. The alternative is to gather small causes into one "other".
-- It doesn't say how to tell a header. A first row such as `Rye,N/A,N/A` or `Rye,R120,R100` looks
-  like `item,Q1,Q2`, so it's taken for one and gets no stall, though it would be refused further
-  down. The alternative is to ask for `--header` whenever there is one.
-- It says that a good month gets a tiny kid. A loss of 1 in 100,000 is under half a tile, so here it
-  gets no goat. The alternative is a goat of one tile, which would overstate that loss twentyfold.
+None.
 
 ## Rules that must always hold
 1. Every tile bitten from a shadow is in the goat once, at the same size and in the same tint, and
@@ -35,13 +23,15 @@
 - Commas in an amount must mark thousands, as in `"1,200"`. A decimal comma, a currency sign or an
   exponent is refused.
 - An amount has at most 18 decimal places. It can't exceed 10^18, and nor can the first amounts' sum.
-- The tile's worth that the program picks is 1, 2 or 5 times a power of ten. A table of more than
-  100 rows is allowed 50 tiles a row, up to a million.
+- A tile is worth 1, unless fractions or size call for a round worth, which is 1, 2 or 5 times a
+  power of ten. A table of more than 100 rows is allowed 50 tiles a row, up to a million.
 - A `--tile` that would make more than a million tiles of shadow is refused.
 - In rounding, the losses with the largest remainders go up, and the earlier row wins a tie. So the
   main cause's patch can tie with another, and the border names the cause by the true figures.
 - Tiles that touch at a corner are one piece. A lesser cause's patch may be in several pieces. If
   rows tie for main cause, one that has the most tiles is sure to be in one piece.
+- Growth doesn't offset loss. The fringe only marks a gain, and the row's sign gives the figure.
+- Small causes aren't gathered into one. Every row has its own stall.
 - A total loss of less than half a tile gets no goat, and the border says so.
 - The goat has a kid's build up to a loss of 5%, and a beast's from 45%, when it fills the clearing.
   One of about 100 tiles or fewer is a hand-drawn kid.
@@ -58,3 +48,4 @@
 - `--out` can't be the table. One that comes on standard input or through a named pipe could be from
   any file, so then `--out` only replaces an empty file, or a picture that begins with
   `<svg xmlns="`, as this program's do.
+- The shell's own `>` and `>>` are the user's affair.
