@@ -58,6 +58,27 @@ test "--header skips a row of years" with scenarios {
   })
 }
 
+test "a first row with missing figures is refused, with its line" with scenarios {
+  with_tool(() => {
+    advice = "isn't a number such as 1200 or 12.5; --header accepts this row as a header"
+    expect run_command("", input: "Rye,N/A,N/A\nBun,30,15\n")
+      == refusal(1, "line 1: \"N/A\" {advice}")
+    expect run_command("", input: ",,\nRye, closed,closed \nBun,30,15\n")
+      == refusal(1, "line 2: \"closed\" {advice}")
+  })
+}
+
+test "headings that are the same need --header, and others don't" with scenarios {
+  with_tool(() => {
+    (options, header, key) =
+      each(("--header", "item,kg,kg", "kg → kg"), ("", "item,Q1,Q2", "Q1 → Q2"))
+    expect run_command("{options} -o goat.svg", input: "{header}\nBun,30,15\n") == CommandResult {}
+    svg = read_file("goat.svg") else panic("it was saved")
+    expect svg.contains(">Signs read {key}.<") and svg.contains(">Bun<")
+    expect svg.count(`class="stall"`) == 1
+  })
+}
+
 test "a refusal says why, and harms no file" with scenarios {
   with_tool(() => {
     scenarios.write_file("latin.csv", [u8(0xe9), ',', '2', ',', '1'])
