@@ -25,6 +25,12 @@ pub fn parse(text: Str, has_header: Bool = false) -> Figures {
     are_rows_of(result.rows, written.filter(cells => is_filled(cells)), has_header)
   }
 
+  // A first row that says the same for both amounts is never dropped unasked.
+  claim if succeeds and not has_header and csv.rows(text, ',') returns written {
+    lines = written.filter(cells => is_filled(cells))
+    if trimmed(lines[0][1]) == trimmed(lines[0][2]) { result.rows.size == lines.size }
+  }
+
   claim if succeeds {
     result.rows.size > 0 and result.rows.sum(row => row.before) <= amount.largest
   }

@@ -34,6 +34,9 @@ test complaint {
   "Rye,1,200,900"                  => "line 1: expected a name and two amounts, but found 4 cells"
   "Rye,12,ten"                     => "line 1: \"ten\" isn't a number such as 1200 or 12.5"
   "Rye,,"                          => "line 1: \"\" isn't a number such as 1200 or 12.5"
+  "a,1,1\nb,N/A,N/A"               => "line 2: \"N/A\" isn't a number such as 1200 or 12.5"
+  ",5,5"                           => "line 1: the row has no name"
+  "Rye,R120,R100\nBun,3,1"         => "accepted"
   "a,1,1\n\nb,one,no"              => "line 3: \"one\" isn't a number such as 1200 or 12.5"
   "a,1,1\nb,4,-2"                  => "line 2: \"-2\" is negative"
   " ,4,2"                          => "line 1: the row has no name"
@@ -81,4 +84,27 @@ test "a refusal names the first line at fault, whatever is around it" (
   fault = each("x,1", "x,1,2,3", ",1,2", "x,-1,2", "x,1,2e3", "x\"y,1,2")
   message = complaint("{start}{fault}\n{written(below, "\n")}\"unclosed")
   expect message.starts_with("line {start.count("\n") + 1}: ")
+}
+
+fn quoted(cell: Str) -> Text { "\"{cell.replace("\"", "\"\"")}\"" }
+
+// Further down, no row can be a header, so that shows how this one should be read.
+fn expect_no_header(name: Str, cell: Str) {
+  line = "{name},{quoted(cell)},{quoted(" {cell}\u{a0}")}\n"
+  text = ",,\n{line}Bun,0,0"
+  if complaint("Bun,0,0\n{line}") == "accepted" {
+    expect parse(text).rows == parse("Bun,0,0\n{line}").rows.reversed()
+  } else {
+    expect complaint(text).starts_with("line 2: ") and complaint(text).contains("--header")
+    expect parse(text, has_header: true).rows == [row("Bun", 0, 0)]
+  }
+}
+
+test "a first row with any text in both amounts is read, or refused with advice" (cell: Text) {
+  expect_no_header("Rye", each("", "n") + cell)
+}
+
+test "so is one with blanks, figures or no name" {
+  expect_no_header("Rye", each("", "-", "-5", "нет", "12", "1,200.5"))
+  expect_no_header("", "kg")
 }
