@@ -14,12 +14,14 @@ None.
 5. No tile is hidden under another or off the picture, so I can count them all.
 6. The border tells me what a tile is worth, and whether anything was rounded.
 7. A table that can't be read is refused, with the line at fault, and none of my files is harmed.
+8. Without `--header`, a first row with the same text in both amounts is drawn or refused, and never
+   silently dropped.
 
 ## Other rules
 - A row has exactly three cells. Blank rows are skipped, a blank name is refused, and rows with the
   same name stay separate.
-- The first row is a header if both of its amounts begin with a letter. Blank rows such as `,,`
-  don't count as the first, even with `--header`.
+- The first row is a header if both of its amounts begin with a letter, and they differ once they're
+  trimmed. Blank rows such as `,,` don't count as the first, even with `--header`.
 - Commas in an amount must mark thousands, as in `"1,200"`. A decimal comma, a currency sign or an
   exponent is refused.
 - An amount has at most 18 decimal places. It can't exceed 10^18, and nor can the first amounts' sum.

@@ -16,7 +16,7 @@ pub data Figures { rows: List<Row>, headings: (Text, Text) = ("before", "after")
 
 pub data Unreadable { message: Text }
 
-// The first row is a header if `has_header` says so, or if it has words where the amounts go.
+// The first row is a header if `has_header` says so, or if it has two different words for amounts.
 pub fn parse(text: Str, has_header: Bool = false) -> Figures {
   // Damaged CSV is refused, and not read as far as the damage.
   claim if csv.rows(text, ',') fails _ { fails }
@@ -63,9 +63,12 @@ pub fn parse(text: Str, has_header: Bool = false) -> Figures {
       "expected a name and two amounts, but found {cells.size.with_noun("cell", "cells")}",
     )
 
-    if is_first and (has_header or (is_word(before) and is_word(after))) {
+    is_repeated = unicode.trim(before) == unicode.trim(after)
+    if is_first and (has_header or (is_word(before) and is_word(after) and not is_repeated)) {
       figures.headings = (unicode.trim(before), unicode.trim(after))
     } else {
+      // This comes before the name is checked, since a header needn't have one.
+      if is_first and is_repeated { check_not_heading(unicode.trim(before), line) }
       if unicode.trim(name).is_empty() { fail refusal(line, "the row has no name") }
       row = Row {
         name: unicode.trim(name),
@@ -102,7 +105,9 @@ spec fn is_row_of(row: Row, cells: [Text]) -> Bool {
 }
 
 spec fn has_headings(cells: [Text]) -> Bool {
-  cells.size == 3 and every cell in cells[1..] { cell.size <= Size.max_items() and is_word(cell) }
+  cells.size == 3
+    and trimmed(cells[1]) != trimmed(cells[2])
+    and every cell in cells[1..] { cell.size <= Size.max_items() and is_word(cell) }
 }
 
 spec fn is_filled(cells: [Text]) -> Bool {
@@ -130,6 +135,13 @@ fn is_word(cell: Str) -> Bool {
 fn parse_amount(cell: Str, line: Int) -> Amount {
   amount.parse(cell) catch problem {
     fail refusal(line, "\"{unicode.truncate(cell, 40)}\" {problem.message}")
+  }
+}
+
+// Fails unless the cell is an amount. Only the user can say whether it's a heading or a gap.
+fn check_not_heading(cell: Str, line: Int) {
+  _ = parse_amount(cell, line) catch e {
+    fail Unreadable { message: "{e.message}; --header accepts this row as a header" }
   }
 }
 

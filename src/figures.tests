@@ -33,7 +33,7 @@ test complaint {
   "Rye,12"                         => "line 1: expected a name and two amounts, but found 2 cells"
   "Rye,1,200,900"                  => "line 1: expected a name and two amounts, but found 4 cells"
   "Rye,12,ten"                     => "line 1: \"ten\" isn't a number such as 1200 or 12.5"
-  "Rye,,"                          => "line 1: \"\" isn't a number such as 1200 or 12.5"
+  "Rye,,"                          => "line 1: \"\" isn't a number such as 1200 or 12.5; --header accepts this row as a header"
   "a,1,1\nb,N/A,N/A"               => "line 2: \"N/A\" isn't a number such as 1200 or 12.5"
   ",5,5"                           => "line 1: the row has no name"
   "Rye,R120,R100\nBun,3,1"         => "accepted"
