@@ -261,3 +261,71 @@ test "every tile is on the square, and the square is inside the picture" (pairs:
 test "so it is for one tile, for a beast, and for a square whose border is scaled up" {
   expect_framed(svg_of(each("a,1,0", "a,900,0\nb,1,0", "row,1,0\n".repeat(200))))
 }
+
+// The places where a seam runs. Each is halfway between the middles of two tiles.
+fn seams(svg: Str) -> List<(Int, Int)> {
+  (_, some(rest)) = svg.cut_text("<path class='seam'") else return []
+  attribute(rest, "d").split('M').list()[1..].map(strip => {
+    [x, y, width, height, ..] = strip.split_in(ascii_set(" hvz")).filter_map(word => word.to_int())
+      else panic("a strip has a corner and a size")
+    ((2 * x + width + 5) / 10 * 5, (2 * y + height + 5) / 10 * 5)
+  })
+}
+
+// The most tiles that look like one patch at a glance, which goes by tints and seams but not marks.
+fn biggest_patch(svg: Str) -> Int {
+  parted = Set.of(seams(svg))
+  tiles = groups(svg, "patch").flat_map(patch => patch)
+  var unseen = Map.of(tiles, tile => ((tile.x, tile.y), tile.color)), most = 0
+  for start in tiles {
+    if unseen.swap_remove((start.x, start.y)) is none { continue }
+    var frontier: List<(Int, Int)> = [(start.x, start.y)], size = 0
+    while frontier.pop() is some((x, y)) {
+      size += 1
+      for (dx, dy) in [(5, 0), (0, 5), (-5, 0), (0, -5)] {
+        next = (x + 2 * dx, y + 2 * dy)
+        color = unseen.get(next) else continue
+        if is_same_tint(color, start.color) and not parted.has((x + dx, y + dy)) {
+          _ = unseen.swap_remove(next)
+          frontier.push(next)
+        }
+      }
+    }
+
+    most = max(most, size)
+  }
+
+  most
+}
+
+test "Rye's 60 tiles and Baguette's 55 don't look like one patch, bigger than Muffin's 70" {
+  svg = svg_of("""
+    Rye,100,40
+    Bun,60,60
+    Bagel,80,75
+    Scone,50,45
+    Tart,50,45
+    Muffin,150,80
+    Brioche,40,30
+    Focaccia,60,50
+    Pretzel,60,55
+    Eclair,40,35
+    Strudel,60,55
+    Crumpet,40,35
+    Baguette,150,95
+    """)
+  expect biggest_patch(svg) == 70
+}
+
+test "nor do those of Products 10 and 22, beside the main cause's 73" {
+  before = [
+    100, 134, 161, 188, 195, 160, 181, 89, 160, 180, 141, 78, 202, 173, 229, 211, 80, 191, 117, 250,
+    161, 224, 222, 141, 245, 153, 133, 49, 166, 106,
+  ]
+  after = [
+    92, 96, 121, 184, 194, 144, 167, 67, 126, 150, 101, 71, 183, 149, 228, 203, 56, 186, 116, 216,
+    123, 175, 168, 95, 172, 145, 127, 45, 153, 79,
+  ]
+  svg = svg_of(List.filled_by(30, i => "Product {i},{before[i]},{after[i]}\n").join(""))
+  expect biggest_patch(svg) == 73
+}
