@@ -329,3 +329,37 @@ test "nor do those of Products 10 and 22, beside the main cause's 73" {
   svg = svg_of(List.filled_by(30, i => "Product {i},{before[i]},{after[i]}\n").join(""))
   expect biggest_patch(svg) == 73
 }
+
+// It goes by the colors that were drawn, and knows nothing of how tints are given out.
+fn expect_parted(svg: Str) {
+  var tiles = Map<(Int, Int), (Int, Color)>(), needed = List<(Int, Int)>()
+  for row, patch in groups(svg, "patch") {
+    for tile in patch { tiles[(tile.x, tile.y)] = (row, tile.color) }
+  }
+
+  for (x, y), (row, color) in tiles {
+    for (dx, dy) in [(5, 0), (0, 5)] {
+      (other_row, other_color) = tiles.get((x + 2 * dx, y + 2 * dy)) else continue
+      if other_row != row and is_same_tint(color, other_color) { needed.push((x + dx, y + dy)) }
+    }
+  }
+
+  expect seams(svg).sorted() == needed.sorted()
+}
+
+type Losses = List<(Handful, Handful, Handful)> where 2 <= it.size <= 4
+
+// Only three of each dozen rows lose anything, so that patches of one tint often meet.
+test "a seam runs wherever two rows of one tint meet, and nowhere else" (dozens: Losses) {
+  rows = dozens.map(((a, b, c)) => "a,{a},0\nb,{b},0\n{"level,1,1\n".repeat(9)}c,{c},0\n")
+  expect_parted(svg_of(rows.join("")))
+}
+
+test "so it is in a long table, and in a goat of one tint" {
+  expect_parted(svg_of(List.filled_by(144, i => "row,{2 + i % 3},1\n").join("")))
+  expect_parted(svg_of("row,{each(1, 2, 30)},0\n{"level,1,1\n".repeat(11)}".repeat(9)))
+}
+
+test "a table of 12 rows or fewer has no seam" {
+  expect not svg_of("row,8,4\n".repeat(each(1, 2, 12))).contains("seam")
+}
