@@ -16,6 +16,8 @@ None.
 7. A table that can't be read is refused, with the line at fault, and none of my files is harmed.
 8. Without `--header`, a first row with the same text in both amounts is drawn or refused, and never
    silently dropped.
+9. Tiles of different rows that meet side to side on the goat differ in tint, or have a seam between
+   them.
 
 ## Other rules
 - A row has exactly three cells. Blank rows are skipped, a blank name is refused, and rows with the
@@ -40,7 +42,10 @@ None.
 - Stalls are placed by size, and tinted by their order in the table. After 12 rows the tints repeat
   with a mark on each tile, and after 49,080 the marks repeat too. On the eye's tile, the mark is
   the pupil.
-- Only tooth marks and the eye are painted over a counted tile, and at least a third of it shows.
+- A seam is a white line, a third of a tile wide, and runs only where rule 9 needs one. It laps the
+  edges of the tiles beside it, but not the eye's. Tiles that meet only at a corner get none.
+- Only tooth marks, seams and the eye are painted over a counted tile, and at least a third of it
+  shows.
 - A line of words that might not fit its sign or the border is given a length, and the viewer
   squeezes or stretches its letters to that. A tall stack of accents goes under the tiles, but can
   cross other signs and the border.

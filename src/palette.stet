@@ -27,7 +27,8 @@ const tints = [
 ]
 
 // A row's tint goes by its place in the table, so that it's the same from month to month.
-pub fn tint(row: Size) -> Color { hex(tints[row % tints.size]) }
+pub fn tint(row: Size) -> Color { hex(tints[tint_number(row)]) }
+pub fn tint_number(row: Size) -> Size { row % tints.size }
 
 // Once the tints have run out, each further round of them has a mark scratched on its tiles. These
 // are path commands that start at a tile's middle.

@@ -11,6 +11,7 @@ import ./mosaic { Lot, Mosaic }
 import ./palette
 import ./paving { Border }
 import ./rounding { Worth, is_nearest }
+import ./seams
 import ./stones { pitch }
 import ./tally { lost }
 import ./traces
@@ -150,7 +151,7 @@ fn draw_goat(square: Mosaic, rows: [Row]) -> Html {
     {traces.hoofprints(square.clearing, body)}
     <g class="goat">
     {stones.bed(body, palette.ink, 2.5)}
-    {patches}
+    {patches}{seams.draw(seams.between(square.lots.map(lot => lot.patch)), square.eye)}
     {eye}
     </g>
     """

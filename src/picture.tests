@@ -262,19 +262,22 @@ test "so it is for one tile, for a beast, and for a square whose border is scale
   expect_framed(svg_of(each("a,1,0", "a,900,0\nb,1,0", "row,1,0\n".repeat(200))))
 }
 
+fn nearest_five(at: F64) -> Int { 5 * ((at / 5.0).round().to_int() else panic("it's a place")) }
+
 // The places where a seam runs. Each is halfway between the middles of two tiles.
-fn seams(svg: Str) -> List<(Int, Int)> {
+fn seam_places(svg: Str) -> List<(Int, Int)> {
   (_, some(rest)) = svg.cut_text("<path class='seam'") else return []
   attribute(rest, "d").split('M').list()[1..].map(strip => {
-    [x, y, width, height, ..] = strip.split_in(ascii_set(" hvz")).filter_map(word => word.to_int())
+    [x, y, width, height, ..] = strip.split_in(ascii_set(" hvz"))
+        .filter_map(word => word.to_float())
       else panic("a strip has a corner and a size")
-    ((2 * x + width + 5) / 10 * 5, (2 * y + height + 5) / 10 * 5)
+    (nearest_five(x + width / 2.0), nearest_five(y + height / 2.0))
   })
 }
 
 // The most tiles that look like one patch at a glance, which goes by tints and seams but not marks.
 fn biggest_patch(svg: Str) -> Int {
-  parted = Set.of(seams(svg))
+  parted = Set.of(seam_places(svg))
   tiles = groups(svg, "patch").flat_map(patch => patch)
   var unseen = Map.of(tiles, tile => ((tile.x, tile.y), tile.color)), most = 0
   for start in tiles {
@@ -344,7 +347,7 @@ fn expect_parted(svg: Str) {
     }
   }
 
-  expect seams(svg).sorted() == needed.sorted()
+  expect seam_places(svg).sorted() == needed.sorted()
 }
 
 type Losses = List<(Handful, Handful, Handful)> where 2 <= it.size <= 4
@@ -362,4 +365,12 @@ test "so it is in a long table, and in a goat of one tint" {
 
 test "a table of 12 rows or fewer has no seam" {
   expect not svg_of("row,8,4\n".repeat(each(1, 2, 12))).contains("seam")
+}
+
+test "a seam is white, and the goat's grout is dark" {
+  svg = svg_of("a,1,0\n{"level,1,1\n".repeat(11)}b,1,0")
+  (_, some(goat)) = svg.cut_text(`<g class="goat">`) else panic("there's a goat")
+  (_, some(seam)) = goat.cut_text("<path class='seam'") else panic("there's a seam")
+  expect colors.parse(attribute(goat, "fill")) is some(grout) and grout.to_oklab().0 < 0.35
+  expect colors.parse(attribute(seam, "fill")) is some(line) and line.to_oklab().0 > 0.95
 }

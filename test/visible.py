@@ -62,14 +62,22 @@ def measure(svg, size, boxes, views):
     return json.loads(re.search(r"shares=(\[.*\])", printed)[1])
 
 
-def check(rows):
+def draw(rows):
     table = "".join(f"{name},{before},{after}\n" for name, before, after in rows)
     command = [os.environ["PROGRAM"], "--tile", "1"]
-    svg = subprocess.check_output(command, input=table, encoding="utf-8")
+    return subprocess.check_output(command, input=table, encoding="utf-8")
+
+
+def place_of(tile):
+    return [int(at) for at in re.match(r"translate\((\S+) (\S+?)\)", tile.get("transform")).groups()]
+
+
+def check(rows):
+    svg = draw(rows)
     root = ElementTree.fromstring(svg)
     origin, _, side, _ = map(float, root.get("viewBox").split())
     places = [
-        [int(at) for at in re.match(r"translate\((\S+) (\S+?)\)", tile.get("transform")).groups()]
+        place_of(tile)
         for kind in ["kept", "bitten", "patch"]
         for tile in root.findall(f".//{SVG}g[@class='{kind}']/{SVG}rect")
     ]
@@ -82,7 +90,7 @@ def check(rows):
     alone = "svg { visibility: hidden }"
     views = {
         "tile alone": (TILES, "fill", alone),
-        "tile without traces": (TILES, "fill", ".mark, .teeth, .eye { display: none }"),
+        "tile without traces": (TILES, "fill", ".mark, .teeth, .eye, .seam { display: none }"),
         "tile": (TILES, "fill", ".mark { display: none }"),
         "mark alone": (".mark", "stroke", alone),
         "mark": (".mark", "stroke", ""),
@@ -96,7 +104,7 @@ def check(rows):
         assert abs(share["tile alone"] - FACE) < 0.02, (place, share)
         assert share["tile without traces"] > 0.99 * share["tile alone"], (place, share)
 
-        # Only tooth marks and the eye go over a tile, and they leave enough to count it by.
+        # Only tooth marks, seams and the eye go over a tile, and they leave enough to count it by.
         assert share["tile"] > share["tile alone"] / 3, (place, share)
         assert share["mark"] >= share["mark alone"] / 3, (place, share)
 
@@ -104,11 +112,46 @@ def check(rows):
     assert whole["fringe"] >= 0.9 * whole["fringe alone"], whole
 
 
+def check_seams(befores, afters):
+    """At 1,000 pixels wide, a seam fills a whole pixel between two tiles, and grout has none of it."""
+    svg = draw(("row", before, after) for before, after in zip(befores, afters, strict=True))
+    root = ElementTree.fromstring(svg)
+    origin, _, side, _ = map(float, root.get("viewBox").split())
+    owners = {
+        tuple(place_of(tile)): row
+        for row, patch in enumerate(root.findall(f".//{SVG}g[@class='patch']"))
+        for tile in patch.findall(f"{SVG}rect")
+    }
+    joints = [
+        ((x + dx / 2, y + dy / 2), other != row and other % 12 == row % 12)
+        for (x, y), row in owners.items()
+        for dx, dy in [(PITCH, 0), (0, PITCH)]
+        if (other := owners.get((x + dx, y + dy))) is not None
+    ]
+    assert any(is_seam for _, is_seam in joints)
+
+    boxes = [[int((at - origin) * 1000 / side) for at in place] + [1] for place, _ in joints]
+    view = (".seam", "fill", "")
+    for (place, is_seam), share in zip(joints, measure(svg, 1000, boxes, [view])[0], strict=True):
+        assert share > 0.9 if is_seam else share == 0, (place, share)
+
+
 CHROMIUM = shutil.which("chromium")
 if CHROMIUM is None:
     with open(os.environ["SKIP_FILE"], "w") as reason:
         reason.write("Chromium isn't installed")
     sys.exit()
+
+check_seams(
+    [100, 60, 80, 50, 50, 150, 40, 60, 60, 40, 60, 40, 150],
+    [40, 60, 75, 45, 45, 80, 30, 50, 55, 35, 55, 35, 95],
+)
+check_seams(
+    [100, 134, 161, 188, 195, 160, 181, 89, 160, 180, 141, 78, 202, 173, 229]
+    + [211, 80, 191, 117, 250, 161, 224, 222, 141, 245, 153, 133, 49, 166, 106],
+    [92, 96, 121, 184, 194, 144, 167, 67, 126, 150, 101, 71, 183, 149, 228]
+    + [203, 56, 186, 116, 216, 123, 175, 168, 95, 172, 145, 127, 45, 153, 79],
+)
 
 rng = random.Random(1)
 # These names spill far beyond their signs, sideways or upward.
@@ -119,6 +162,7 @@ for table in [
     [("level", 1, 1)] * 12 + [("marked eye", 1, 0)],
     [("row", 20, rng.randint(0, 20)) for _ in range(120)],
     [("level", 1, 1)] * 120 + [("window", 3, 1)] * 24,
+    ([("seamed", 1, 0)] + [("level", 0, 0)] * 11) * 14,  # Every tile has seams, even the eye's.
     [(UNRULY[i % 4], 60, 30) for i in range(21)],
     [("row", rng.randint(0, 90), rng.randint(0, 90)) for _ in range(20)],
 ]:
