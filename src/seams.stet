@@ -9,22 +9,90 @@ pub data Seam { first: Cell, second: Cell }
 
 // There's a patch for each row, in the table's order.
 pub fn between(patches: [List<Cell>]) -> List<Seam> {
+  // Tiles of different rows that meet side to side differ in tint, or have a seam.
+  claim if are_apart(patches) {
+    every i in 0..patches.size {
+      every j in 0..patches.size {
+        every first in patches[i] {
+          every second in patches[j] {
+            if i != j and share_side(first, second) and share_tint(i, j) {
+              result.has(Seam { first, second })
+            }
+          }
+        }
+      }
+    }
+  }
+
+  claim every seam in result { is_needed(seam, patches) }
+
+  owners = owners_of(patches)
+  var found = List<Seam>()
+  for first, _ in owners {
+    invariant every seam in found { is_needed(seam, patches) }
+    invariant every cell, _ in owners {
+      _rest.has(cell) or every seam in sides_of(cell) {
+        if parts(seam, owners) { found.has(seam) }
+      }
+    }
+
+    [right, below] = sides_of(first)
+    if parts(right, owners) { found.push(right) }
+    if parts(below, owners) { found.push(below) }
+  }
+
+  found
+}
+
+// The row whose patch has each cell.
+fn owners_of(patches: [List<Cell>]) -> Map<Cell, Size> {
+  claim every cell, row in result { row < patches.size and patches[row].has(cell) }
+  claim every patch in patches {
+    every cell in patch { result.has(cell) }
+  }
+
   var owners = Map<Cell, Size>()
   for row, patch in patches {
     for cell in patch { owners[cell] = row }
   }
 
-  var found = List<Seam>()
-  for first, row in owners {
-    for second in [Cell { ..first, x: first.x + 1 }, Cell { ..first, y: first.y + 1 }] {
-      other = owners.get(second) else continue
-      if other != row and palette.tint_number(other) == palette.tint_number(row) {
-        found.push(Seam { first, second })
-      }
+  owners
+}
+
+fn sides_of(first: Cell) -> [Seam; 2] {
+  [
+    Seam { first, second: Cell { x: first.x + 1, y: first.y } },
+    Seam { first, second: Cell { x: first.x, y: first.y + 1 } },
+  ]
+}
+
+// Whether it lies between two rows of one tint.
+fn parts(seam: Seam, owners: Map<Cell, Size>) -> Bool {
+  owners.get(seam.first) is some(row)
+    and owners.get(seam.second) is some(other)
+    and row != other
+    and palette.tint_number(row) == palette.tint_number(other)
+}
+
+spec fn is_needed(seam: Seam, patches: [List<Cell>]) -> Bool {
+  share_side(seam.first, seam.second) and any i in 0..patches.size {
+    patches[i].has(seam.first)
+      and any j in 0..patches.size { patches[j].has(seam.second) and i != j and share_tint(i, j) }
+  }
+}
+
+spec fn share_side(first: Cell, second: Cell) -> Bool {
+  first.x <= second.x and first.y <= second.y and second.x + second.y == first.x + first.y + 1
+}
+
+spec fn share_tint(row: Int, other: Int) -> Bool { (row - other) % 12 == 0 }
+
+spec fn are_apart(patches: [List<Cell>]) -> Bool {
+  every i in 0..patches.size {
+    every j in 0..patches.size {
+      i == j or every cell in patches[i] { not patches[j].has(cell) }
     }
   }
-
-  found
 }
 
 pub fn draw(seams: [Seam], eye: Cell?) -> Html {
