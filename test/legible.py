@@ -1,5 +1,6 @@
 #!/usr/bin/env python3
 """Has Chromium set the words in the built program's pictures, and checks where the letters fall."""
+import base64
 import json
 import os
 import random
@@ -30,20 +31,47 @@ const lines = [...document.querySelectorAll("text")].map(line => ({
 document.documentElement.textContent = "lines=" + encodeURIComponent(JSON.stringify(lines));
 """
 
+# For each picture, this prints the box around its ink, and how much ink there is.
+MEASURE_INK = """
+onload = () => {
+  const size = 1000;
+  const context = new OffscreenCanvas(size, size).getContext("2d", {willReadFrequently: true});
+  const lines = [...document.images].map(image => {
+    context.clearRect(0, 0, size, size);
+    context.drawImage(image, 0, 0, size, size);
+    const pixels = context.getImageData(0, 0, size, size).data;
+    let left = size, top = size, right = 0, bottom = 0, ink = 0;
+    for (let i = 0; i < size * size; i++) {
+      ink += pixels[4 * i + 3];
+      if (pixels[4 * i + 3] < 128) continue;
+      const x = i % size, y = Math.floor(i / size);
+      [left, right] = [Math.min(left, x), Math.max(right, x + 1)];
+      [top, bottom] = [Math.min(top, y), Math.max(bottom, y + 1)];
+    }
+    return {left, top, right, bottom, ink};
+  });
+  document.documentElement.textContent = "lines=" + encodeURIComponent(JSON.stringify(lines));
+};
+"""
+
 
 def draw(rows, *options):
     table = "".join(",".join(f'"{cell}"' for cell in row) + "\n" for row in rows)
     return subprocess.check_output([os.environ["PROGRAM"], *options], input=table, encoding="utf-8")
 
 
-def measure(pictures, css):
+def run_page(body, script):
     with open("page.html", "w", encoding="utf-8") as page:
-        page.write(f"<meta charset=utf-8><style>{css}</style>{pictures}<script>{MEASURE}</script>")
+        page.write(f"<meta charset=utf-8>{body}<script>{script}</script>")
     flags = ["--headless", "--no-sandbox", "--user-data-dir=profile", "--dump-dom"]
     printed = subprocess.run(
         [CHROMIUM, *flags, "page.html"], capture_output=True, text=True, check=True, timeout=300
     ).stdout
-    lines = json.loads(unquote(re.search(r"lines=([^<]*)", printed)[1]))
+    return json.loads(unquote(re.search(r"lines=([^<]*)", printed)[1]))
+
+
+def measure(pictures, css):
+    lines = run_page(f"<style>{css}</style>{pictures}", MEASURE)
     assert len(lines) == pictures.count("<text") > 0
     return lines
 
@@ -73,6 +101,41 @@ def check_fit(pictures, css=""):
     for line in measure(pictures, css):
         (left, right), (start, end) = line["span"], line["room"]
         assert start - 5 <= left < right <= end + 5, (line["text"], line["span"], line["room"], css)
+
+
+def painted_alone(svg, line, css):
+    """An image of this line where the picture has it, with nothing else showing."""
+    only = "svg { visibility: hidden } #shown, clipPath { visibility: visible }"
+    shown = line.replace("<text", "<text id='shown'")
+    bare = re.sub(r"<rect x='-4.3'[^>]*>", "", svg)  # Tiles are slow to load.
+    styled = bare.replace(line, f"<style>{only} {css}</style>{shown}", 1)
+    return f"<img hidden src='data:image/svg+xml;base64,{base64.b64encode(styled.encode()).decode()}'>"
+
+
+def overlap(a, b):
+    return all(
+        max(a[start], b[start]) < min(a[end], b[end])
+        for start, end in [("left", "right"), ("top", "bottom")]
+    )
+
+
+def check_stack(svg, stack, css=""):
+    """No line with this stack reaches another, and all the rest of it shows in full."""
+    lines = re.findall(r"<text.*?</text>", svg, re.S)
+    stacked = [i for i, line in enumerate(lines) if stack[:2] in line]
+    assert stacked
+    images = [painted_alone(svg, line, css) for line in lines]
+    for i in stacked:
+        for clip in ["", "* { clip-path: none }"]:
+            images.append(painted_alone(svg.replace(stack, ""), lines[i].replace(stack, ""), css + clip))
+
+    inks = run_page("".join(images), MEASURE_INK)
+    inks, rests = inks[: len(lines)], inks[len(lines) :]
+    assert all(ink["ink"] > 0 for ink in inks + rests)
+    for i, clipped, whole in zip(stacked, rests[::2], rests[1::2], strict=True):
+        crossed = [lines[j] for j, other in enumerate(inks) if j != i and overlap(inks[i], other)]
+        assert not crossed, ascii((lines[i], crossed, css))
+        assert clipped == whole, ascii((lines[i], clipped, whole, css))
 
 
 CHROMIUM = shutil.which("chromium")
@@ -114,3 +177,9 @@ def wide_picture(letters):
 wide = "".join(wide_picture(LETTERS[i::20]) for i in range(20))
 for css in ["", "text { font-family: 'DejaVu Serif', serif }"]:
     check_fit(wide, css)
+
+ACUTES = "\u0301" * 80
+check_stack(
+    draw([("Rye" + ACUTES, 300, 200), ("Bun", 200, 150), ("Tiếng Việt", 200, 150), ("Cake", 100, 90)]),
+    ACUTES,
+)
