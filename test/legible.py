@@ -183,3 +183,24 @@ check_stack(
     draw([("Rye" + ACUTES, 300, 200), ("Bun", 200, 150), ("Tiếng Việt", 200, 150), ("Cake", 100, 90)]),
     ACUTES,
 )
+
+STACKS = [
+    "\u0316" * 2,  # Two are enough to reach a sign's figures.
+    "\u0308" * 3,
+    "\u0303\u0323" * 40,
+    "\u0308\u0316\u200d\u200b" * 30,  # What can't be seen doesn't end a stack.
+    "\u0651\u0650" * 30,  # Arabic
+    "\u0ec9\u0eb9" * 30,  # Lao
+    "".join(rng.choices([chr(code) for code in range(0x303, 0x370)], k=200)),
+]
+ORDINARY = "Ệ Tiếng Ẩn"
+
+for i, stack in enumerate(STACKS):
+    base = {4: "ب", 5: "ກ"}.get(i, "E")
+    words = f"{base}{stack} {ORDINARY}"
+    css = ["", "text { font-family: 'DejaVu Serif', serif }"][i % 2]
+
+    # The first picture has the stack in every place, and the others have it beside ordinary lines.
+    for title, name, heading in [(words,) * 3, (words, ORDINARY, "kg"), ("gypsy " * 5, words, words)]:
+        rows = [("", heading, "gj"), (name, 60, 20), (name, 60, 70)]
+        check_stack(draw(rows, "--header", f"--title={title}"), stack, css)
