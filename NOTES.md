@@ -47,8 +47,11 @@ None.
 - Only tooth marks, seams and the eye are painted over a counted tile, and at least a third of it
   shows.
 - A line of words that might not fit its sign or the border is given a length, and the viewer
-  squeezes or stretches its letters to that. A tall stack of accents goes under the tiles, but can
-  cross other signs and the border.
+  squeezes or stretches its letters to that.
+- A stack of accents is clipped short of the other lines, and its own line may be set a little
+  smaller, so that the figures and ordinary accents there show in full. A stack is two or more marks
+  on a letter, unless Unicode has that letter ready made, as it has ệ. A script's own marks, as in
+  Thai, take three, or the same one twice.
 - A name or heading in a right-to-left script keeps its place in a line that reads left to right.
 - A long name is cut short on its sign and in the border. Figures never are.
 - The same table and options always give the same picture.

@@ -71,14 +71,14 @@ fn draw_inscriptions(
   proved require is_nearest(goat_tiles, figures.rows.sum(row => lost(row)), worth)
 
   (top, bottom) = border.slabs()
-  heading = Line.within(top, baseline: 0.52, size: 0.5)
+  heading = Line.within(top, baseline: 0.52, size: 0.5, bottom: 0.6)
   rounding_note = inscription.rounding_line(figures.rows, worth, goat_tiles)
   """
     {heading.carve(title, is_bold: true)}
-    {Line.within(top, 0.87, 0.26).carve(inscription.verdict(figures.rows))}
+    {Line.within(top, 0.87, 0.26, top: 0.65).carve(inscription.verdict(figures.rows))}
     {Line.within(bottom, 0.34, 0.28).carve(inscription.worth_line(worth, goat_tiles), is_bold: true)}
     {Line.within(bottom, 0.62, 0.22).carve(rounding_note)}
-    {Line.within(bottom, 0.88, 0.22).carve(inscription.key(figures))}
+    {Line.within(bottom, 0.88, 0.22, top: 0.68).carve(inscription.key(figures))}
     """
 }
 
@@ -107,7 +107,8 @@ fn draw_stall(lot: Lot, row: Row, at: Size) -> Html {
 }
 
 fn draw_sign(sign: Area, row: Row) -> Html {
-  name = Line.within(sign, baseline: 0.45, size: 0.5)
+  // A name's accents may rise into the margin above its sign.
+  name = Line.within(sign, baseline: 0.45, size: 0.5, top: -0.15, bottom: 0.58)
   """
     <g class="sign">
     {tooltip(row)}
