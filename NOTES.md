@@ -43,7 +43,8 @@ None.
   with a mark on each tile, and after 49,080 the marks repeat too. On the eye's tile, the mark is
   the pupil.
 - A seam is a white line, a third of a tile wide, and runs only where rule 9 needs one. It laps the
-  edges of the tiles beside it, but not the eye's. Tiles that meet only at a corner get none.
+  edges of the tiles beside it, but not the eye's, and the eye's halo is fainter if one is near.
+  Tiles that meet only at a corner get none.
 - Only tooth marks, seams and the eye are painted over a counted tile, and at least a third of it
   shows.
 - A line of words that might not fit its sign or the border is given a length, and the viewer

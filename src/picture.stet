@@ -141,9 +141,10 @@ fn draw_goat(square: Mosaic, rows: [Row]) -> Html {
   })
 
   body = square.lots.flat_map(lot => lot.patch)
+  parted = seams.between(square.lots.map(lot => lot.patch))
   eye: Html = if square.eye is some(cell) {
     row = square.lots.find_where(lot => lot.patch.has(cell)) else panic("the eye is on a tile")
-    traces.eye(cell, row, body.size)
+    traces.eye(cell, row, body.size, parted)
   } else {
     ""
   }
@@ -152,7 +153,7 @@ fn draw_goat(square: Mosaic, rows: [Row]) -> Html {
     {traces.hoofprints(square.clearing, body)}
     <g class="goat">
     {stones.bed(body, palette.ink, 2.5)}
-    {patches}{seams.draw(seams.between(square.lots.map(lot => lot.patch)), square.eye)}
+    {patches}{seams.draw(parted, square.eye)}
     {eye}
     </g>
     """

@@ -4,16 +4,21 @@ import markup
 import math { tau }
 import ./grid { Area, Cell }
 import ./palette
+import ./seams { Seam }
 import ./stones { pitch }
 
 // A goat's pupil is a level bar, or else the mark that the eye would hide, on a tile of this row. A
 // beast's eye has a halo, through which the tiles can be counted, and which spares the eye's own.
-pub fn eye(cell: Cell, row: Size, goat_tiles: Size) -> Html {
+pub fn eye(cell: Cell, row: Size, goat_tiles: Size, parted: [Seam]) -> Html {
   Cell { x, y } = stones.center(cell)
   radius = if goat_tiles < 400 { 0 } else { goat_tiles.isqrt() / 3 }
   disk = "M{x - radius} {y}a1 1 0 0 0 {2 * radius} 0a1 1 0 0 0 {-2 * radius} 0"
+
+  // A tile that a seam laps has less to show through the halo, so then the halo is fainter.
+  has_seam = parted.any(seam => distance(seam.first, F64(x), F64(y)) < F64(radius + 2 * pitch))
+  opacity = if has_seam { 0.4 } else { 0.6 }
   halo: Html = if radius > 0 {
-    "<path d='{disk}M{x} {y}m-4.2 -4.2h8.4v8.4h-8.4z' fill-rule='evenodd' opacity='0.6'/>"
+    "<path d='{disk}M{x} {y}m-4.2 -4.2h8.4v8.4h-8.4z' fill-rule='evenodd' opacity='{opacity}'/>"
   } else {
     ""
   }

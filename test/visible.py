@@ -163,6 +163,7 @@ for table in [
     [("row", 20, rng.randint(0, 20)) for _ in range(120)],
     [("level", 1, 1)] * 120 + [("window", 3, 1)] * 24,
     ([("seamed", 1, 0)] + [("level", 0, 0)] * 11) * 14,  # Every tile has seams, even the eye's.
+    [("body", 1930, 0)] + [("level", 0, 0)] * 11 + [("head", 100, 0)],  # A seam turns in the halo.
     [(UNRULY[i % 4], 60, 30) for i in range(21)],
     [("row", rng.randint(0, 90), rng.randint(0, 90)) for _ in range(20)],
 ]:
