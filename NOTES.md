@@ -1,7 +1,10 @@
 # Notes
 
 ## Open questions about the spec
-None.
+- May a HEADING be empty? For now it may, so `--by ""` and `--skip =Total` name the column whose
+  heading is blank. If there's no such column, or two, that exits with 1 and not 2.
+- "Other columns may hold anything" is taken to mean any CSV cell. A stray quote, as in an unquoted
+  `9" tart`, is still refused in any column, since it leaves the row's cells in doubt. Is that right?
 
 ## Rules that must always hold
 1. Every tile bitten from a shadow is in the goat once, at the same size and in the same tint, and
@@ -18,15 +21,34 @@ None.
    silently dropped.
 9. Tiles of different rows that meet side to side on the goat differ in tint, or have a seam between
    them.
+10. In an export that's accepted, every row is summed exactly once into its own name's stall, unless
+    my filters leave it out.
+11. Reordering an export's rows never changes its picture or its counts.
+12. The printed counts are just the tiles that the picture has.
 
 ## Other rules
-- A row has exactly three cells. Blank rows are skipped, a blank name is refused, and rows with the
-  same name stay separate.
-- The first row is a header if both of its amounts begin with a letter, and they differ once they're
-  trimmed. Blank rows such as `,,` don't count as the first, even with `--header`.
+- Blank rows are skipped, and a blank name is refused. Blank rows such as `,,` don't count as the
+  first, even with `--header` or `--by`.
+- Without `--by`, a row has exactly three cells, and rows with the same name stay separate. The first
+  row is a header if both of its amounts begin with a letter, and they differ once they're trimmed.
+- In an export, every row that isn't blank has as many cells as the header, even if it's left out. A
+  row that's left out needs no valid name or amounts. A heading may be there twice, unless I name it.
+- An export's headings, names and filter values are compared once trimmed, and case counts.
+- A filter splits at its first `=`, and only a final `*` is special. A space before that is kept, so
+  `item=Total *` matches `Total North` and not `Totally nuts`. Filters don't see the header or blank
+  rows.
+- An export is refused for a fault in its header, or else its first line at fault, or else a filter
+  that matches no row, or else because no row counts.
+- An export's stalls are ordered by their names' code points, and each is then a row under the rules
+  below. So one day's gain offsets another's loss within a stall, but never between stalls.
+- An export's border says "Summed from 6 of 8 rows.", which leaves out the header and blank rows.
+- The counts are exact, with no thousands commas or trailing decimal zeros, and each line ends in a
+  line feed. A name is whole, and is quoted only if it has a comma, a quote, a CR or a line feed.
+- A run that's refused, or can't save its picture, prints no counts.
 - Commas in an amount must mark thousands, as in `"1,200"`. A decimal comma, a currency sign or an
   exponent is refused.
-- An amount has at most 18 decimal places. It can't exceed 10^18, and nor can the first amounts' sum.
+- An amount has at most 18 decimal places. It can't exceed 10^18, and nor can the first amounts' sum,
+  or either sum of an export's stall.
 - A tile is worth 1, unless fractions or size call for a round worth, which is 1, 2 or 5 times a
   power of ten. A table of more than 100 rows is allowed 50 tiles a row, up to a million.
 - A `--tile` that would make more than a million tiles of shadow is refused.
