@@ -3,7 +3,8 @@ import csv
 import unicode
 import ./amount { Amount }
 
-pub data Row { name: Text, before: Amount, after: Amount }
+// One stall's figures. `sources` is how many of the table's rows were summed to make it.
+pub data Row { name: Text, before: Amount, after: Amount, sources: Size = 1 }
 
 pub fn Row.loss(self) -> Amount {
   if @after < @before { @before - @after } else { 0 }

@@ -1,8 +1,9 @@
-// The command: reads a table, and prints or saves its mosaic.
+// The command: reads a table, and prints or saves its mosaic, or prints its counts.
 import cli
 import io
 import system
 import ./amount
+import ./counts
 import ./figures { Row }
 import ./picture
 import ./rounding { Worth }
@@ -10,11 +11,12 @@ import ./tally
 
 // Draws a CSV of names, before and after figures as an SVG mosaic of bitten shadows and a goat.
 data Options {
-  file: cli.FileOrDash?,              // the table, or else standard input
-  out: cli.File?,                     // save the picture here, in place of printing it
-  tile: Text?,                        // what one tile is worth, such as 5 or 0.25
+  file: cli.FileOrDash?,  // the table, or else standard input
+  out: cli.File?,  // save the picture here, in place of printing it
+  tile: Text?,  // what one tile is worth, such as 5 or 0.25
   title: Text = picture.usual_title,  // the words at the top
-  header: Bool,                       // the first row is a header, even if it looks like figures
+  header: Bool,  // the first row is a header, even if it looks like figures
+  counts: Bool,  // print each stall's figures and tiles as CSV, in place of the picture
 }
 
 Options is cli.Cli {
@@ -107,9 +109,19 @@ fn run(options: Options) {
     none => tally.choose_worth(parsed.rows)
   }
 
-  svg = picture.draw(parsed, worth, options.title)
-  io.save_or_print(out, add => add(svg)) catch e {
-    fail Failure { exit: :lost_output, message: "couldn't write the picture: {e}" }
+  if out is not none or not options.counts {
+    svg = picture.draw(parsed, worth, options.title)
+    io.save_or_print(out, add => add(svg)) catch e {
+      fail Failure { exit: :lost_output, message: "couldn't write the picture: {e}" }
+    }
+  }
+
+  // These come last, so that a run that can't save its picture prints none.
+  if options.counts {
+    listing = counts.write(parsed.rows, worth)
+    io.with_stdout(add => add(listing)) catch e {
+      fail Failure { exit: :lost_output, message: "couldn't write the counts: {e}" }
+    }
   }
 }
 

@@ -133,8 +133,43 @@ test "whatever fails, the saved picture is the old one or the new one" with scen
 
 test "a reader that goes away ends the tool with 141" with scenarios {
   with_tool(() => {
-    process = start_command("in.csv")
+    process = start_command(each("in.csv", "in.csv --counts"))
     process.close_output()
     expect process.wait_for_exit(1m) == 141
+  })
+}
+
+fn counted(stalls: Str) -> CommandResult {
+  CommandResult { stdout: "name,rows,before,after,lost,tile,shadow,bitten\n{stalls}" }
+}
+
+test "--counts lists a plain table's rows in order, and keeps those of one name apart"
+    with scenarios {
+  with_tool(() => {
+    input = "item,kg in,kg out\nRye,2.50,1\n\"9\"\" tart\",2,3\nRye,1.5,1.5\n"
+    expect run_command("--counts", input: input) == counted(
+      "Rye,1,2.5,1,1.5,0.5,5,3\n\"9\"\" tart\",1,2,3,0,0.5,4,0\nRye,1,1.5,1.5,0,0.5,3,0\n"
+    )
+  })
+}
+
+test "with --out, the counts are printed and the picture is saved" with scenarios {
+  with_tool(() => {
+    expect run_command("in.csv --counts -o new.svg")
+      == counted("Rye,1,12,7,5,1,12,5\nBun,1,6,8,0,1,6,0\n")
+    expect read_file("new.svg") == run_command("in.csv").stdout
+  })
+}
+
+test "a run that's refused, or can't save its picture, prints no counts" with scenarios {
+  with_tool(() => {
+    (options, exit_code) = each(
+      ("-", 1),
+      ("in.csv -o in.csv", 2),
+      ("in.csv --tile 0.00001", 2),
+      ("in.csv -o no/new.svg", 3),
+    )
+    result = run_command("--counts {options}", input: "Rye,3,1\nBun,-4,1")
+    expect result.exit_code == exit_code and result.stdout == ""
   })
 }

@@ -1,9 +1,11 @@
 #!/usr/bin/env python3
 """Draws tables of every scale with the built program, and checks each picture by counting it.
 
-The pictures go through a real XML parser, and a tile's worth is read off the border.
+The pictures go through a real XML parser, and a tile's worth is read off the border. What --counts
+prints has to agree with them.
 """
 import csv
+import io
 import os
 import random
 import re
@@ -18,6 +20,10 @@ NAMES = ["Rye", "<b>&amp;", "'\"", "two\nlines", "食パン 🍞", "bell\x07", "
 
 def show(amount):
     return f"{amount.normalize():,f}"
+
+
+def plain(amount):
+    return f"{Decimal(amount).normalize():f}"
 
 
 def piece_sizes(patch):
@@ -60,6 +66,12 @@ def check(rows):
 
     losses = [max(before - after, 0) for _, before, after in rows]
     assert 2 * abs(sum(bitten) * worth - sum(losses)) <= worth
+    printed = subprocess.check_output([os.environ["PROGRAM"], "table.csv", "--counts"]).decode()
+    assert list(csv.reader(io.StringIO(printed)))[1:] == [
+        [name, *map(plain, [1, before, after, loss, worth, left + gone, gone])]
+        for (name, before, after), loss, left, gone in zip(rows, losses, kept, bitten)
+    ]
+
     in_order_of_loss = [tiles for _, tiles in sorted(zip(losses, bitten))]
     assert in_order_of_loss == sorted(bitten)
 

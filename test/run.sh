@@ -47,4 +47,12 @@ done
 "$PROGRAM" -o /dev/stdout < in.csv | cmp - printed.svg
 "$PROGRAM" -o /dev/null < in.csv
 
+# Counts that are lost aren't passed off as printed.
+if test -c /dev/full; then
+  code=0
+  "$PROGRAM" in.csv --counts > /dev/full 2> err || code=$?
+  test "$code" = 3
+  grep -q "couldn't write the counts" err
+fi
+
 "$PROGRAM" --help | grep -q usage
