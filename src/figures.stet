@@ -70,15 +70,8 @@ pub fn parse(text: Str, has_header: Bool = false) -> Figures {
     } else {
       // This comes before the name is checked, since a header needn't have one.
       if is_first and is_repeated { check_not_heading(unicode.trim(before), line) }
-      if unicode.trim(name).is_empty() { fail refusal(line, "the row has no name") }
-      row = Row {
-        name: unicode.trim(name),
-        before: parse_amount(unicode.trim(before), line),
-        after: parse_amount(unicode.trim(after), line),
-      }
-
-      total = Amount.of(total + row.before)
-        else fail refusal(line, "the first amounts add up to more than 10^18")
+      row = parse_row(name, before, after, line)
+      total = add_first_amount(total, row, line)
       figures.rows.push(row)
     }
 
@@ -90,6 +83,20 @@ pub fn parse(text: Str, has_header: Bool = false) -> Figures {
   }
 
   figures
+}
+
+pub fn parse_row(name: Str, before: Str, after: Str, line: Int) -> Row {
+  if unicode.trim(name).is_empty() { fail refusal(line, "the row has no name") }
+  Row {
+    name: unicode.trim(name),
+    before: parse_amount(unicode.trim(before), line),
+    after: parse_amount(unicode.trim(after), line),
+  }
+}
+
+pub fn add_first_amount(total: Amount, row: Row, line: Int) -> Amount {
+  Amount.of(total + row.before)
+    else fail refusal(line, "the first amounts add up to more than 10^18")
 }
 
 // Whether each line but a header has become a row, in order, and nothing else has.
@@ -120,7 +127,7 @@ spec fn trimmed(cell: Str) -> [u8] {
   if cell.size <= Size.max_items() { unicode.trim(cell) } else { cell }
 }
 
-fn is_blank(cells: [Text]) -> Bool {
+pub fn is_blank(cells: [Text]) -> Bool {
   claim result == not is_filled(cells)
 
   cells.all(cell => unicode.trim(cell).is_empty())
@@ -146,4 +153,6 @@ fn check_not_heading(cell: Str, line: Int) {
   }
 }
 
-fn refusal(line: Int, reason: Str) -> Unreadable { Unreadable { message: "line {line}: {reason}" } }
+pub fn refusal(line: Int, reason: Str) -> Unreadable {
+  Unreadable { message: "line {line}: {reason}" }
+}

@@ -6,8 +6,10 @@ import ./amount
 import ./counts
 import ./figures { Row }
 import ./picture
+import ./query
 import ./rounding { Worth }
 import ./tally
+import ./till
 
 // Draws a CSV of names, before and after figures as an SVG mosaic of bitten shadows and a goat.
 data Options {
@@ -16,11 +18,19 @@ data Options {
   tile: Text?,  // what one tile is worth, such as 5 or 0.25
   title: Text = picture.usual_title,  // the words at the top
   header: Bool,  // the first row is a header, even if it looks like figures
+  by: Text?,  // read an export, and sum its rows by the names in this column
+  before: Text?,  // the export's column of first amounts
+  after: Text?,  // the export's column of second amounts
   counts: Bool,  // print each stall's figures and tiles as CSV, in place of the picture
 }
 
 Options is cli.Cli {
-  file as "TABLE", out as "-o --out FILE", tile as "--tile WORTH"
+  file as "TABLE",
+  out as "-o --out FILE",
+  tile as "--tile WORTH",
+  by as "--by HEADING",
+  before as "--before HEADING",
+  after as "--after HEADING"
 }
 
 table Exit    | code: u8 {
@@ -35,12 +45,19 @@ data Failure { exit: Exit, message: Text }
 claim never uses files except [files.read, io.save_or_print]
 
 claim before io.save_or_print(_, _) {
-  read_table returned _ and figures.parse returned _ and not io.save_or_print called
+  read_table returned _
+    and (figures.parse returned _ or till.parse returned _)
+    and not io.save_or_print called
 }
 
 // What's drawn is the whole of what was read.
 claim before figures.parse(text, _) { last read_table returned read and read == text }
-claim before picture.draw(drawn, _, _) { last figures.parse returned parsed and parsed == drawn }
+claim before till.parse(text, _) { last read_table returned read and read == text }
+
+claim before picture.draw(drawn, _, _) {
+  (last figures.parse returned parsed and parsed == drawn)
+    or (last till.parse returned summed and summed == drawn)
+}
 
 fn read_table(path: Path?, out: Path?) -> Text {
   claim if succeeds and out is not none { check_output returned _ }
@@ -95,12 +112,19 @@ fn run(options: Options) {
   claim before read_table(_, checked) { identical(checked, options.out?.path()) }
   claim before io.save_or_print(written, _) { identical(written, options.out?.path()) }
 
+  wanted = query.from_options(options.by, options.before, options.after) catch e {
+    fail Failure { exit: :bad_request, message: e.message }
+  }
+
   out = options.out?.path()
   text = read_table(options.file?.path(), out) catch io.Error(e) {
     fail Failure { exit: :bad_request, message: "{e}" }
   }
 
-  parsed = figures.parse(text, options.header) catch e {
+  parsed = match wanted {
+    some(asked) => till.parse(text, asked)
+    none => figures.parse(text, options.header)
+  } catch e {
     fail Failure { exit: :bad_table, message: e.message }
   }
 

@@ -173,3 +173,64 @@ test "a run that's refused, or can't save its picture, prints no counts" with sc
     expect result.exit_code == exit_code and result.stdout == ""
   })
 }
+
+const by_item = "--by item --before baked --after sold"
+
+test "an export's rows are summed by name, with or without --header" with scenarios {
+  with_tool(() => {
+    input = """
+      date,sold, item ,baked,note
+      2027-03-01,20,Rye,30,
+      2027-03-01,15,Bun,30,"rain, all day"
+      2027-03-01,12,"Tart, plum",10,
+      ,,,,
+      2027-03-02,18, Rye ,30,N/A
+      2027-03-02,25,Bun,20,day-old sold too
+      2027-03-02,9,"Tart, plum",10,
+      2027-03-02,"1,195",rye,"1,200",
+
+      """
+    expect run_command("{by_item} --counts {each("", "--header")}", input: input) == counted("""
+      Bun,2,50,40,10,1,50,10
+      Rye,2,60,38,22,1,60,22
+      "Tart, plum",2,20,21,0,1,20,0
+      rye,1,1200,1195,5,1,1200,5
+
+      """)
+  })
+}
+
+test "sums are exact, and the order of names settles a tie in rounding" with scenarios {
+  with_tool(() => {
+    input = """
+      item,baked,sold
+      Scone,10.1,8.1
+      Bun,20.2,18.2
+      Rye,30,29
+      Scone,9.9,7.9
+      Rye,30.00,29.50
+      Bun,19.8,17.8
+      Rye,40,38.5
+
+      """
+    expect run_command("{by_item} --tile 10 --counts", input: input)
+      == counted("Bun,2,40,36,4,10,4,1\nRye,3,100,97,3,10,10,0\nScone,2,20,16,4,10,2,0\n")
+  })
+}
+
+test "a heading that's there twice is refused by name" with scenarios {
+  with_tool(() => {
+    expect run_command(by_item, input: "item,sold,baked,sold\nRye,20,30,50\n")
+      == refusal(1, `the header has "sold" more than once`)
+  })
+}
+
+test "the three columns come together, and differ once they're trimmed" with scenarios {
+  with_tool(() => {
+    expect run_command(each("--by a", "--after a", "--by a --before b", "--before a --after b"))
+      == refusal(2, "--by, --before and --after come together")
+    (by, before, after) = each(("a", "a", "b"), ("a", "b", "' a'"), ("a", "'b '", "b"))
+    expect run_command("--by {by} --before {before} --after {after}")
+      == refusal(2, "--by, --before and --after have to name three different headings")
+  })
+}

@@ -1,0 +1,53 @@
+import ./amount
+import ./figures { Row }
+
+fn by_item() -> Query { Query { by: "item", before: "baked", after: "sold" } }
+
+fn stall(name: Str, sources: Size, before: Int, after: Int) -> Row {
+  Row { name, before: amount.one * before, after: amount.one * after, sources }
+}
+
+test "the columns are found by their trimmed headings, and the others may hold anything" {
+  text =
+    "\u{feff},,\r\nx,sold\u{a0},x, item,Item,baked\r\n-1,4,\"a,\nb\",Rye,,9\r\n ,\r\n,1,,Rye ,?,2"
+  figures = parse(text, by_item())
+  expect figures.rows == [stall("Rye", 2, 11, 5)] and figures.headings == ("baked", "sold")
+}
+
+test "a header may be figures, or have a blank heading" {
+  query = Query { by: "", before: "2025", after: "2026" }
+  expect parse(",2025,2026\nRye,3,1", query).rows == [stall("Rye", 1, 3, 1)]
+}
+
+test "a gain offsets a loss within a stall, and not between stalls" {
+  rows = parse("item,baked,sold\nBun,30,15\nBun,20,25\nRye,1,90", by_item()).rows
+  expect rows.map(row => row.loss()) == [10 * amount.one, 0]
+}
+
+test "stalls are in order of code points, and not of case, accents or UTF-16" {
+  names: List<Text> = ["10", "9", "Rye", "Rye bun", "e\u{301}", "rye", "é", "\u{ff21}", "🍞"]
+  text = "item,baked,sold\n" + names.reversed().map(name => "{name},1,0\n").join("")
+  expect parse(text, by_item()).rows.map(row => row.name) == names
+}
+
+fn complaint(text: Str) -> Text {
+  _ = parse(text.replace("MOST", "1000000000000000000"), by_item()) catch e { return e.message }
+  "accepted"
+}
+
+test complaint {
+  ",,\n"                                     => `the table is empty, so it has no "item"`
+  "item,baked,Sold\nRye,3,1"                 => `the header has no "sold"`
+  "item,baked,sold, item\nRye,3,1,Rye"       => `the header has "item" more than once`
+  "item,baked,sold\n,,\n"                    => "no row counts"
+  "item,baked,sold,note\nRye,3,1"            => "line 2: expected 4 cells, as in the header, but found 3"
+  "item,baked,sold\nRye,3,1,"                => "line 2: expected 3 cells, as in the header, but found 4"
+  "\nitem,baked,sold\n\"a\nb\",3,1\n\n ,3,1" => "line 6: the row has no name"
+  "item,baked,sold\nRye,3,-1\n\""            => `line 2: "-1" is negative`
+  "item,baked,sold\nRye,N/A,N/A"             => `line 2: "N/A" isn't a number such as 1200 or 12.5`
+  "item,baked,sold\nRye,3,1\n\"Bun,3,1"      => "line 3: a quote isn't closed"
+  "item,baked,sold\na,MOST,MOST\nb,0,MOST\na,0,0" => "accepted"
+  "item,baked,sold\na,MOST,0\nb,0.1,0"       => "line 3: the first amounts add up to more than 10^18"
+  "item,baked,sold\na,MOST,0\na,0.1,0"       => "line 3: the first amounts add up to more than 10^18"
+  "item,baked,sold\na,0,MOST\na,0,0.1"       => "line 3: this name's second amounts add up to more than 10^18"
+}
