@@ -12,8 +12,11 @@ pub fn Row.loss(self) -> Amount {
 
 pub fn Row.grew(self) -> Bool { @after > @before }
 
-// The headings are those of the two columns of amounts.
-pub data Figures { rows: List<Row>, headings: (Text, Text) = ("before", "after") }
+pub data Figures {
+  rows: List<Row>,
+  headings: (Text, Text) = ("before", "after"),  // Those of the two columns of amounts.
+  export_rows: Size? = none,  // How many rows the export had, whether or not they counted.
+}
 
 pub data Unreadable { message: Text }
 

@@ -83,7 +83,13 @@ pub fn rounding_line(rows: [Row], worth: Worth, goat_tiles: Int) -> Text {
 pub fn key(figures: Figures) -> Text {
   (before, after) = figures.headings
   fringe = if figures.rows.any(row => row.grew()) { " A gold fringe marks growth." } else { "" }
-  "Signs read {excerpt(before, 20)} → {excerpt(after, 20)}.{fringe}"
+  "Signs read {excerpt(before, 20)} → {excerpt(after, 20)}.{fringe}{summed_from(figures)}"
+}
+
+fn summed_from(figures: Figures) -> Text {
+  all = figures.export_rows else return ""
+  counted = figures.rows.sum(row => Int(row.sources))
+  " Summed from {counted.with_commas()} of {all.with_commas()} {if all == 1 { "row" } else { "rows" }}."
 }
 
 fn excerpt(words: Str, columns: Int) -> Text { lettering.isolate(unicode.truncate(words, columns)) }

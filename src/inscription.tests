@@ -24,3 +24,14 @@ test rounding_of {
   "a,50,17.5"        => "Rounded. The goat is 2.5 under the true loss."
   "a,50,46"          => "Rounded. The loss is under half a tile, too little for a goat."
 }
+
+fn key_for(counted: Size, export_rows: Size?) -> Text {
+  key(Figures { rows: [Row { name: "a", before: 1, after: 0, sources: counted }], export_rows })
+}
+
+test "only an export's key says how many rows were summed" {
+  expect key_for(1, none) == "Signs read before → after."
+  expect key_for(1, 1) == "Signs read before → after. Summed from 1 of 1 row."
+  expect key_for(1, 8) == "Signs read before → after. Summed from 1 of 8 rows."
+  expect key_for(1200, 200_000) == "Signs read before → after. Summed from 1,200 of 200,000 rows."
+}

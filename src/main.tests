@@ -234,3 +234,15 @@ test "the three columns come together, and differ once they're trimmed" with sce
       == refusal(2, "--by, --before and --after have to name three different headings")
   })
 }
+
+test "an export is drawn as its sums would be, and the border counts its rows" with scenarios {
+  with_tool(() => {
+    svg = run_command(by_item, input: "\nsold,item,baked\n4,Rye,9\n,,\n8,Bun,6\n3,Rye,3\n").stdout
+    expect svg.contains(
+      ">Signs read baked → sold. A gold fringe marks growth. Summed from 3 of 3 rows.<"
+    )
+    by_hand = run_command("", input: "item,baked,sold\nBun,6,8\nRye,12,7\n").stdout
+    expect svg.lines().filter(line => not line.contains("Signs read"))
+      == by_hand.lines().filter(line => not line.contains("Signs read"))
+  })
+}

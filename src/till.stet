@@ -29,7 +29,7 @@ fn find_column(header: [Text], heading: Str) -> Size {
 
 // Returns a stall for each name, in order of name.
 pub fn parse(text: Str, query: Query) -> Figures {
-  var reader = csv.reader(text, ','), found: Columns? = none, sums = Sums()
+  var reader = csv.reader(text, ','), found: Columns? = none, sums = Sums(), export_rows: Size = 0
   while (reader.next() catch e { fail refusal(e.line, "{e.kind.message()}") }) {
     line = reader.line
     cells = reader.row
@@ -43,6 +43,7 @@ pub fn parse(text: Str, query: Query) -> Figures {
       fail refusal(line, "expected {columns.width} cells, as in the header, but found {cells.size}")
     }
 
+    export_rows += 1
     row = figures.parse_row(cells[columns.name], cells[columns.before], cells[columns.after], line)
     sums.add(row, line)
   }
@@ -53,5 +54,5 @@ pub fn parse(text: Str, query: Query) -> Figures {
 
   stalls = sums.stalls()
   if stalls.is_empty() { fail Unreadable { message: "no row counts" } }
-  Figures { rows: stalls, headings: (query.before, query.after) }
+  Figures { rows: stalls, headings: (query.before, query.after), export_rows }
 }
