@@ -21,6 +21,10 @@ data Options {
   by: Text?,  // read an export, and sum its rows by the names in this column
   before: Text?,  // the export's column of first amounts
   after: Text?,  // the export's column of second amounts
+  // count just the rows with this value, or with any that's given for its heading
+  only: List<Text>,
+  // leave out the rows with this value. In either filter, a final * matches any ending
+  skip: List<Text>,
   counts: Bool,  // print each stall's figures and tiles as CSV, in place of the picture
 }
 
@@ -30,7 +34,9 @@ Options is cli.Cli {
   tile as "--tile WORTH",
   by as "--by HEADING",
   before as "--before HEADING",
-  after as "--after HEADING"
+  after as "--after HEADING",
+  only as "--only HEADING=VALUE",
+  skip as "--skip HEADING=VALUE"
 }
 
 table Exit    | code: u8 {
@@ -112,7 +118,9 @@ fn run(options: Options) {
   claim before read_table(_, checked) { identical(checked, options.out?.path()) }
   claim before io.save_or_print(written, _) { identical(written, options.out?.path()) }
 
-  wanted = query.from_options(options.by, options.before, options.after) catch e {
+  wanted = query.from_options(
+    options.by, options.before, options.after, options.only, options.skip,
+  ) catch e {
     fail Failure { exit: :bad_request, message: e.message }
   }
 

@@ -246,3 +246,57 @@ test "an export is drawn as its sums would be, and the border counts its rows" w
       == by_hand.lines().filter(line => not line.contains("Signs read"))
   })
 }
+
+const till_export = """
+  date,shop,item,baked,sold
+  2027-02-28,North,Rye,50,10
+  2027-03-01,South,Rye,40,35
+  2027-03-01,North,Rye,60,48
+  2027-03-01,North,Bun,30,27
+  2027-03-01,North,Total North,90,75
+  2027-03-01,East,Rye,closed,closed
+  2027-03-02,South,Bun,25,21
+  2027-03-02,South,Total South,65,56
+  ,,,255,141
+
+  """
+
+test "filters pick a month and two shops, and leave out the totals" with scenarios {
+  with_tool(() => {
+    scenarios.write_file("till.csv", till_export)
+    by_shop = "--by shop --before baked --after sold"
+    filters =
+      "--only date=2027-03* --only shop=North --only shop=South --skip item=Total* --skip item="
+    expect run_command("till.csv -o goat.svg {by_shop} {filters} --counts")
+      == counted("North,2,90,75,15,1,90,15\nSouth,2,65,56,9,1,65,9\n")
+    svg = read_file("goat.svg") else panic("it was saved")
+    expect svg.contains(">Signs read baked → sold. Summed from 4 of 9 rows.<")
+  })
+}
+
+test "a bad row that the filters let through is refused, with its line" with scenarios {
+  with_tool(() => {
+    scenarios.write_file("till.csv", till_export)
+    expect run_command("till.csv {by_item} --skip item=Total* --skip item= --counts")
+      == refusal(1, `line 7: "closed" isn't a number such as 1200 or 12.5`)
+  })
+}
+
+test "a misspelt filter is refused by name" with scenarios {
+  with_tool(() => {
+    input = "item,baked,sold\nRye,30,20\nBun,30,15\nTotal,60,35\n"
+    expect run_command("{by_item} --skip item=Totl", input: input)
+      == refusal(1, "no row matches --skip item=Totl")
+  })
+}
+
+test "a filter needs the three columns, and an =" with scenarios {
+  with_tool(() => {
+    option = each("--only", "--skip")
+    input = "item,baked,sold\nRye,30,20\n"
+    expect run_command("{option} item=Rye --counts", input: input)
+      == refusal(2, "--only and --skip need --by, --before and --after")
+    expect run_command("{by_item} {option} Rye", input: input)
+      == refusal(2, "{option} takes HEADING=VALUE, and not \"Rye\"")
+  })
+}

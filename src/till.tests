@@ -1,5 +1,6 @@
 import ./amount
 import ./figures { Row }
+import ./query { Filter }
 
 fn by_item() -> Query { Query { by: "item", before: "baked", after: "sold" } }
 
@@ -50,4 +51,40 @@ test complaint {
   "item,baked,sold\na,MOST,0\nb,0.1,0"       => "line 3: the first amounts add up to more than 10^18"
   "item,baked,sold\na,MOST,0\na,0.1,0"       => "line 3: the first amounts add up to more than 10^18"
   "item,baked,sold\na,0,MOST\na,0,0.1"       => "line 3: this name's second amounts add up to more than 10^18"
+}
+
+const shops = "shop,item,baked,sold\nNorth,a,1,0\nNorth,b,1,0\nSouth,c,1,0\nEast,d,1,0\n,,,\n"
+
+// Returns the names of the stalls, or else the refusal.
+fn left_by(only: Str, skip: Str, text: Str = shops) -> Text {
+  filters =
+    only.words().map(word => Filter(:only, word)) + skip.words().map(word => Filter(:skip, word))
+  figures = parse(text, Query { ..by_item(), filters }) catch e { return e.message }
+  figures.rows.map(row => row.name).join(" ")
+}
+
+test "a row needs one --only for each heading, and no --skip" {
+  expect left_by("shop=North shop=South", "") == "a b c"
+  expect left_by("shop=North item=b shop=South item=d", "") == "b"
+  expect left_by("shop=North", "item=a item=d") == "b"
+  expect left_by("shop=* shop=North shop=North", "shop=N*") == "c d"
+  expect left_by("shop=North item=c", "") == "no row counts"
+  expect left_by("item=a", "item=a") == "no row counts"
+}
+
+test "each filter has to match a row by itself, and not just the header or a blank one" {
+  expect left_by("shop=North shop=Suoth", "") == "no row matches --only shop=Suoth"
+  expect left_by("", "item=item shop=") == "no row matches --skip item=item, or --skip shop="
+}
+
+test "a filter's heading has to be there once" {
+  expect left_by("", "Shop=North") == `the header has no "Shop"`
+  expect left_by("x=1", "", "x,item,baked,sold,x\n1,a,1,0,1") == `the header has "x" more than once`
+}
+
+test "a row that's left out needs no name or amounts, but does need its cells" {
+  expect left_by("", "shop=West", shops + "West,,closed,-1") == "a b c d"
+  expect left_by("", "shop=West", shops + "West,e,1000000000000000000,0") == "a b c d"
+  expect left_by("", "shop=West", shops + "West,closed")
+    == "line 7: expected 4 cells, as in the header, but found 2"
 }
