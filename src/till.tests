@@ -1,6 +1,10 @@
+import random
 import ./amount
+import ./counts
 import ./figures { Row }
+import ./picture
 import ./query { Filter }
+import ./tally
 
 fn by_item() -> Query { Query { by: "item", before: "baked", after: "sold" } }
 
@@ -87,4 +91,87 @@ test "a row that's left out needs no name or amounts, but does need its cells" {
   expect left_by("", "shop=West", shops + "West,e,1000000000000000000,0") == "a b c d"
   expect left_by("", "shop=West", shops + "West,closed")
     == "line 7: expected 4 cells, as in the header, but found 2"
+}
+
+table Word | cell: Str     | meant: Str {
+  rye      | "Rye"         | "Rye"
+  padded   | " Rye\u{a0}"  | "Rye"
+  longer   | `"Rye, dark"` | "Rye, dark"
+  lower    | "rye"         | "rye"
+}
+
+// The amounts are in tenths.
+data Sale { shop: Word, item: Word, baked: u8, sold: u8 }
+data Wish { is_skip: Bool, is_of_shop: Bool, word: Word, has_star: Bool }
+type Sales = List<Sale> where 1 <= it.size <= 12
+type Wishes = List<Wish> where it.size <= 3
+
+fn Wish.is_met_by(self, sale: Sale) -> Bool {
+  found = if @is_of_shop { sale.shop.meant } else { sale.item.meant }
+  found == @word.meant or (@has_star and found.starts_with(@word.meant))
+}
+
+fn Wish.filter(self) -> Filter {
+  heading = if @is_of_shop { "shop" } else { "item" }
+  Filter(
+    if @is_skip { :skip } else { :only },
+    "{heading}={@word.meant}{if @has_star { "*" } else { "" }}",
+  )
+}
+
+fn summed(sales: [Sale], wishes: [Wish]) -> Figures {
+  lines = sales.map(sale => {
+    "{sale.sold / 10}.{sale.sold % 10},{sale.item.cell},{sale.shop.cell},{sale.baked / 10}.{sale.baked % 10}\n"
+  })
+
+  parse("sold,item,shop,baked\n" + lines.join(""), Query {
+    ..by_item(),
+    filters: wishes.map(wish => wish.filter()),
+  })
+}
+
+// A slow model, from the ticket's words. It has no stalls for an export that's refused.
+fn summed_by_hand(sales: [Sale], wishes: [Wish]) -> List<Row> {
+  if wishes.any(wish => not sales.any(sale => wish.is_met_by(sale))) { return [] }
+
+  var left = sales.filter(sale => not wishes.any(wish => wish.is_skip and wish.is_met_by(sale)))
+  for is_of_shop in [true, false] {
+    only = wishes.filter(wish => not wish.is_skip and wish.is_of_shop == is_of_shop)
+    if only.size > 0 { left.retain(sale => only.any(wish => wish.is_met_by(sale))) }
+  }
+
+  tenth = amount.one / 10
+  stalls = ["Rye", "Rye, dark", "rye"].map(name => {
+    own = left.filter(sale => sale.item.meant == name)
+    Row {
+      name,
+      before: tenth * own.sum(sale => Int(sale.baked)),
+      after: tenth * own.sum(sale => Int(sale.sold)),
+      sources: own.size,
+    }
+  })
+
+  stalls.filter(row => row.sources > 0)
+}
+
+test "an export is summed, or refused, as it would be by hand" (sales: Sales, wishes: Wishes) {
+  expected = summed_by_hand(sales, wishes)
+  if expected.is_empty() {
+    expect summed(sales, wishes) fails Unreadable { .. }
+  } else {
+    figures = summed(sales, wishes)
+    expect figures.rows == expected and figures.export_rows == sales.size
+  }
+}
+
+fn picture_and_counts(sales: [Sale]) -> (Text, Text) {
+  figures = summed(sales, [])
+  worth = tally.choose_worth(figures.rows) * 50
+  (picture.draw(figures, worth), counts.write(figures.rows, worth))
+}
+
+test "reordering the rows changes neither the picture nor the counts" (sales: Sales, seed: u64) {
+  var shuffled = copy sales, rng = random.new(seed)
+  rng.shuffle(edit shuffled)
+  expect picture_and_counts(shuffled) == picture_and_counts(sales)
 }

@@ -1,5 +1,5 @@
 #!/bin/sh
-# Draws the most tiles that are allowed, all of them eaten, and then a very long table.
+# Draws the most tiles that are allowed, all of them eaten, a very long table and a year's export.
 set -eu
 
 goat_tiles() {
@@ -11,3 +11,16 @@ test "$("$PROGRAM" most.csv --tile 1 | goat_tiles)" = 1000000
 
 awk 'BEGIN { for (i = 0; i < 10000; i++) print "row " i ",10,7" }' > long.csv
 test "$("$PROGRAM" long.csv | goat_tiles)" = 30000
+
+# A year's export has 24 items. Each loses 0.5 a row, and one row in 25 is a total.
+awk 'BEGIN {
+  print "date,shop,item,baked,sold"
+  for (i = 0; i < 200000; i++) {
+    print "day " int(i / 548) ",shop " i % 7 "," (i % 25 ? "item " i % 25 : "Total") ",30.25,29.75"
+  }
+}' > year.csv
+timeout 30 "$PROGRAM" year.csv --by item --before baked --after sold --skip 'item=Total*' \
+  --tile 2000 --counts -o year.svg > counts.csv
+test "$(grep -c '^item [0-9]*,8000,242000,238000,4000,2000,121,2$' counts.csv)" = 24
+test "$(goat_tiles < year.svg)" = 48
+grep -q 'Summed from 192,000 of 200,000 rows\.' year.svg
