@@ -47,7 +47,7 @@ table Exit    | code: u8 {
 
 data Failure { exit: Exit, message: Text }
 
-// The picture is all that's ever written, once, and only after the whole table has been accepted.
+// The picture is the only file that's written, once, and only after the table has been accepted.
 claim never uses files except [files.read, io.save_or_print]
 
 claim before io.save_or_print(_, _) {
@@ -63,6 +63,17 @@ claim before till.parse(text, _) { last read_table returned read and read == tex
 claim before picture.draw(drawn, _, _) {
   (last figures.parse returned parsed and parsed == drawn)
     or (last till.parse returned summed and summed == drawn)
+}
+
+// So is what's counted, and a picture from the same run has the same rows and the same worth.
+claim before picture.draw(_, _, _) { not counts.write called }
+
+claim before counts.write(rows, worth) {
+  ((last figures.parse returned parsed and parsed.rows == rows)
+      or (last till.parse returned summed and summed.rows == rows))
+    and every picture.draw(drawn, drawn_worth, _) returned _ {
+      drawn.rows == rows and drawn_worth == worth
+    }
 }
 
 fn read_table(path: Path?, out: Path?) -> Text {
@@ -117,6 +128,9 @@ fn requested_worth(tile: Str, rows: [Row]) -> Worth {
 fn run(options: Options) {
   claim before read_table(_, checked) { identical(checked, options.out?.path()) }
   claim before io.save_or_print(written, _) { identical(written, options.out?.path()) }
+
+  // No counts are printed unless the picture, if there's to be one, has been saved.
+  claim before counts.write(_, _) { options.out is none or io.save_or_print returned _ }
 
   wanted = query.from_options(
     options.by, options.before, options.after, options.only, options.skip,

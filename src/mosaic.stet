@@ -30,6 +30,12 @@ pub fn Mosaic.new(rows: [Row], worth: Worth) -> Mosaic {
       and counts_out(lot.patch.size, lost(rows[i]), worth)
   }
 
+  // The tiles that are laid out are those that --counts prints.
+  claim every i, lot in result.lots {
+    count = tally.count_tiles(rows, worth)[i]
+    lot.kept.size == count.kept and lot.bitten.size == count.bitten
+  }
+
   claim is_nearest(result.lots.sum(lot => lot.patch.size), rows.sum(row => lost(row)), worth)
   claim every i in 0..rows.size {
     every j in 0..rows.size {
