@@ -2,12 +2,75 @@
 import ./amount { Amount }
 import ./figures { Row }
 
-pub type Sums { by_name: Map<Text, Row> = Map(), offered: Amount = 0 }
+// What one row of an export says.
+pub spec data Sale { name: [u8], before: Int, after: Int }
+
+// Whether the stalls are in order of name, and each sale is in its own name's stall, just once.
+pub spec fn are_sums_of(stalls: [Row], sales: [Sale]) -> Bool {
+  stalls.strictly_sorted((a, b) => a.name.bytes.less(b.name))
+    and every stall in stalls { is_sum_of(stall, sales) }
+    and every sale in sales {
+      any stall in stalls { stall.name == sale.name }
+    }
+}
+
+spec fn is_sum_of(stall: Row, sales: [Sale]) -> Bool {
+  own = sales.filter(sale => sale.name == stall.name)
+  own.size > 0
+    and stall.sources == own.size
+    and stall.before == own.sum(sale => sale.before)
+    and stall.after == own.sum(sale => sale.after)
+}
+
+// The same sales, in any order, give the same stalls.
+pub proof fn order_is_ignored(stalls: [Row], sales: [Sale], other_stalls: [Row], shuffled: [Sale]) {
+  require are_sums_of(stalls, sales), are_sums_of(other_stalls, shuffled)
+  require is_permutation(sales, shuffled)
+  claim stalls == other_stalls
+
+  prove every stall in stalls { other_stalls.has(stall) } by {
+    is_among(stall, sales, other_stalls, shuffled)
+  }
+
+  prove every stall in other_stalls { stalls.has(stall) } by {
+    is_among(stall, shuffled, stalls, sales)
+  }
+
+  same_members_sorted(stalls, other_stalls, (a, b) => a.name.bytes.less(b.name))
+}
+
+proof fn is_among(stall: Row, sales: [Sale], stalls: [Row], shuffled: [Sale]) {
+  require is_sum_of(stall, sales), are_sums_of(stalls, shuffled), is_permutation(sales, shuffled)
+  claim stalls.has(stall)
+
+  spec own = sales.filter(sale => sale.name == stall.name)
+  spec moved = shuffled.filter(sale => sale.name == stall.name)
+  permutation_filter(sales, shuffled, sale => sale.name == stall.name)
+  permutation_size(own, moved)
+  permutation_sum(own, moved, sale => sale.before)
+  permutation_sum(own, moved, sale => sale.after)
+  prove is_sum_of(stall, shuffled)
+  prove shuffled.has(moved[0]) and moved[0].name == stall.name
+}
+
+pub type Sums {
+  by_name: Map<Text, Row> = Map(),
+  offered: Amount = 0,
+  pub readonly added: ProofOnly<List<Sale>> = proof_only([]),
+}
+  claim every name, stall in @by_name { stall.name == name and is_sum_of(stall, @added) }
+  claim every sale in @added {
+    sale.name.size <= Size.max_items() and is_utf8(sale.name) and @by_name.has(sale.name)
+  }
 
 pub fn Sums.new() -> Sums { Sums {} }
 
 // `line` is where the row is in its file.
 pub fn Sums.add(edit self, row: Row, line: Int) {
+  claim if succeeds {
+    @added == old @added + [Sale { name: row.name, before: row.before, after: row.after }]
+  }
+
   // This limit covers each name's first amounts too.
   @offered = figures.add_first_amount(@offered, row, line)
   so_far = @by_name.get(row.name) else Row { name: row.name, before: 0, after: 0, sources: 0 }
@@ -19,7 +82,20 @@ pub fn Sums.add(edit self, row: Row, line: Int) {
     after,
     sources: so_far.sources + 1,
   }
+
+  @added = proof_only(@added + [Sale { name: row.name, before: row.before, after: row.after }])
 }
 
 // Returns a row for each name. Text is compared by its UTF-8, which keeps code points in order.
-pub fn Sums.stalls(self) -> List<Row> { @by_name.keys().sorted().map(name => @by_name[name]) }
+pub fn Sums.stalls(self) -> List<Row> {
+  claim are_sums_of(result, @added)
+
+  names = @by_name.keys().sorted()
+  stalls = names.map(name => @by_name[name])
+  prove every sale in @added {
+    any name in names { name == sale.name }
+  }
+
+  prove every i, name in names { stalls[i].name == name }
+  stalls
+}
