@@ -121,12 +121,12 @@ spec fn has_headings(cells: [Text]) -> Bool {
     and every cell in cells[1..] { cell.size <= Size.max_items() and is_word(cell) }
 }
 
-spec fn is_filled(cells: [Text]) -> Bool {
+pub spec fn is_filled(cells: [Text]) -> Bool {
   any cell in cells { trimmed(cell).size > 0 }
 }
 
 // A proof's text may be of any size, but no real cell is too large to trim.
-spec fn trimmed(cell: Str) -> [u8] {
+pub spec fn trimmed(cell: Str) -> [u8] {
   if cell.size <= Size.max_items() { unicode.trim(cell) } else { cell }
 }
 
