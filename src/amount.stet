@@ -21,6 +21,12 @@ pub spec fn spells(text: [u8], amount: Int) -> Bool {
   amount * Int(10).power(decimals.size) == value_of_digits(digits_in(text), 10) * one
 }
 
+// The amount that a text spells, if it spells one.
+pub spec fn spelled(text: [u8]) -> Int {
+  decimals = text.cut('.').1 else []
+  value_of_digits(digits_in(text), 10) * one / Int(10).power(decimals.size)
+}
+
 spec fn digits_in(text: [u8]) -> [u8] { text.filter(b => '0' <= b <= '9') }
 
 spec fn are_digits(text: [u8]) -> Bool {

@@ -89,6 +89,12 @@ pub fn parse(text: Str, has_header: Bool = false) -> Figures {
 }
 
 pub fn parse_row(name: Str, before: Str, after: Str, line: Int) -> Row {
+  claim if succeeds {
+    result.name == trimmed(name)
+      and amount.spells(trimmed(before), result.before)
+      and amount.spells(trimmed(after), result.after)
+  }
+
   if unicode.trim(name).is_empty() { fail refusal(line, "the row has no name") }
   Row {
     name: unicode.trim(name),

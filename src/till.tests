@@ -101,13 +101,13 @@ table Word | cell: Str     | meant: Str {
 }
 
 // The amounts are in tenths.
-data Sale { shop: Word, item: Word, baked: u8, sold: u8 }
+data Entry { shop: Word, item: Word, baked: u8, sold: u8 }
 data Wish { is_skip: Bool, is_of_shop: Bool, word: Word, has_star: Bool }
-type Sales = List<Sale> where 1 <= it.size <= 12
+type Entries = List<Entry> where 1 <= it.size <= 12
 type Wishes = List<Wish> where it.size <= 3
 
-fn Wish.is_met_by(self, sale: Sale) -> Bool {
-  found = if @is_of_shop { sale.shop.meant } else { sale.item.meant }
+fn Wish.is_met_by(self, entry: Entry) -> Bool {
+  found = if @is_of_shop { entry.shop.meant } else { entry.item.meant }
   found == @word.meant or (@has_star and found.starts_with(@word.meant))
 }
 
@@ -119,9 +119,9 @@ fn Wish.filter(self) -> Filter {
   )
 }
 
-fn summed(sales: [Sale], wishes: [Wish]) -> Figures {
-  lines = sales.map(sale => {
-    "{sale.sold / 10}.{sale.sold % 10},{sale.item.cell},{sale.shop.cell},{sale.baked / 10}.{sale.baked % 10}\n"
+fn summed(entries: [Entry], wishes: [Wish]) -> Figures {
+  lines = entries.map(entry => {
+    "{entry.sold / 10}.{entry.sold % 10},{entry.item.cell},{entry.shop.cell},{entry.baked / 10}.{entry.baked % 10}\n"
   })
 
   parse("sold,item,shop,baked\n" + lines.join(""), Query {
@@ -131,22 +131,24 @@ fn summed(sales: [Sale], wishes: [Wish]) -> Figures {
 }
 
 // A slow model, from the ticket's words. It has no stalls for an export that's refused.
-fn summed_by_hand(sales: [Sale], wishes: [Wish]) -> List<Row> {
-  if wishes.any(wish => not sales.any(sale => wish.is_met_by(sale))) { return [] }
+fn summed_by_hand(entries: [Entry], wishes: [Wish]) -> List<Row> {
+  if wishes.any(wish => not entries.any(entry => wish.is_met_by(entry))) { return [] }
 
-  var left = sales.filter(sale => not wishes.any(wish => wish.is_skip and wish.is_met_by(sale)))
+  var left = entries.filter(entry => not wishes.any(wish => wish.is_skip and wish.is_met_by(entry)))
   for is_of_shop in [true, false] {
     only = wishes.filter(wish => not wish.is_skip and wish.is_of_shop == is_of_shop)
-    if only.size > 0 { left.retain(sale => only.any(wish => wish.is_met_by(sale))) }
+    if only.size > 0 {
+      left.retain(entry => only.any(wish => wish.is_met_by(entry)))
+    }
   }
 
   tenth = amount.one / 10
   stalls = ["Rye", "Rye, dark", "rye"].map(name => {
-    own = left.filter(sale => sale.item.meant == name)
+    own = left.filter(entry => entry.item.meant == name)
     Row {
       name,
-      before: tenth * own.sum(sale => Int(sale.baked)),
-      after: tenth * own.sum(sale => Int(sale.sold)),
+      before: tenth * own.sum(entry => Int(entry.baked)),
+      after: tenth * own.sum(entry => Int(entry.sold)),
       sources: own.size,
     }
   })
@@ -154,24 +156,27 @@ fn summed_by_hand(sales: [Sale], wishes: [Wish]) -> List<Row> {
   stalls.filter(row => row.sources > 0)
 }
 
-test "an export is summed, or refused, as it would be by hand" (sales: Sales, wishes: Wishes) {
-  expected = summed_by_hand(sales, wishes)
+test "an export is summed, or refused, as it would be by hand" (entries: Entries, wishes: Wishes) {
+  expected = summed_by_hand(entries, wishes)
   if expected.is_empty() {
-    expect summed(sales, wishes) fails Unreadable { .. }
+    expect summed(entries, wishes) fails Unreadable { .. }
   } else {
-    figures = summed(sales, wishes)
-    expect figures.rows == expected and figures.export_rows == sales.size
+    figures = summed(entries, wishes)
+    expect figures.rows == expected and figures.export_rows == entries.size
   }
 }
 
-fn picture_and_counts(sales: [Sale]) -> (Text, Text) {
-  figures = summed(sales, [])
+fn picture_and_counts(entries: [Entry]) -> (Text, Text) {
+  figures = summed(entries, [])
   worth = tally.choose_worth(figures.rows) * 50
   (picture.draw(figures, worth), counts.write(figures.rows, worth))
 }
 
-test "reordering the rows changes neither the picture nor the counts" (sales: Sales, seed: u64) {
-  var shuffled = copy sales, rng = random.new(seed)
+test "reordering the rows changes neither the picture nor the counts" (
+  entries: Entries,
+  seed: u64,
+) {
+  var shuffled = copy entries, rng = random.new(seed)
   rng.shuffle(edit shuffled)
-  expect picture_and_counts(shuffled) == picture_and_counts(sales)
+  expect picture_and_counts(shuffled) == picture_and_counts(entries)
 }

@@ -88,3 +88,8 @@ proof fn written_in_parts(amount: Int, whole: [u8], fraction: [u8]) {
   read_in_parts(text, whole, fraction)
   joined_value(decimal(amount / one), fraction)
 }
+
+pub proof fn spells_one_amount(text: [u8], amount: Int) {
+  require spells(text, amount)
+  claim spelled(text) == amount
+}
