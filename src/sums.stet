@@ -28,6 +28,7 @@ pub proof fn order_is_ignored(stalls: [Row], sales: [Sale], other_stalls: [Row],
   require is_permutation(sales, shuffled)
   claim stalls == other_stalls
 
+  // Each list has all the other's stalls, and both are in order of name.
   prove every stall in stalls { other_stalls.has(stall) } by {
     is_among(stall, sales, other_stalls, shuffled)
   }
@@ -43,16 +44,10 @@ proof fn is_among(stall: Row, sales: [Sale], stalls: [Row], shuffled: [Sale]) {
   require is_sum_of(stall, sales), are_sums_of(stalls, shuffled), is_permutation(sales, shuffled)
   claim stalls.has(stall)
 
-  spec own = sales.filter(sale => sale.name == stall.name)
-  spec moved = shuffled.filter(sale => sale.name == stall.name)
   permutation_filter(sales, shuffled, sale => sale.name == stall.name)
-  permutation_size(own, moved)
-  permutation_sum(own, moved, sale => sale.before)
-  permutation_sum(own, moved, sale => sale.after)
-  prove is_sum_of(stall, shuffled)
-  prove shuffled.has(moved[0]) and moved[0].name == stall.name
 }
 
+// `added` is every sale so far, and is only there for the proofs.
 pub type Sums {
   by_name: Map<Text, Row> = Map(),
   offered: Amount = 0,

@@ -117,13 +117,6 @@ pub proof fn order_is_ignored(
   require is_summary(first, query, header, body), is_summary(second, query, header, shuffled)
   claim first == second
 
-  permutation_size(body, shuffled)
-  permutation_filter(body, shuffled, cells => is_counted(query, header, cells))
-  permutation_map(
-    body.filter(cells => is_counted(query, header, cells)),
-    shuffled.filter(cells => is_counted(query, header, cells)),
-    cells => sale_in(query, header, cells),
-  )
   sums.order_is_ignored(
     first.rows,
     sales_in(query, header, body),
