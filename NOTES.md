@@ -1,10 +1,14 @@
 # Notes
 
 ## Open questions about the spec
-- May a HEADING be empty? For now it may, so `--by ""` and `--skip =Total` name the column whose
-  heading is blank. If there's no such column, or two, that exits with 1 and not 2.
-- "Other columns may hold anything" is taken to mean any CSV cell. A stray quote, as in an unquoted
-  `9" tart`, is still refused in any column, since it leaves the row's cells in doubt. Is that right?
+- What should `--top` do with a stall that grew? Summed with stalls that lost, its gain would cancel
+  their loss and shrink the goat, against rule 3. Biting the sum by their whole loss would break rule
+  2. So for now, if any stall outside the top N lost something, those that grew are kept too, and
+  more than N may be kept. With `--top 1`, `Rye,100,60`, `Bun,20,15`, `Tart,10,30` and `Scone,10,8`
+  give Rye, Tart and "2 others", and a goat of 47. Gathering all three would give one of 40. Would
+  a second gathered stall, for those that grew, be better?
+- May the gathered stall be the main cause? For now it is if it lost the most, as in "Main cause: 37
+  others", since its patch is then the biggest.
 
 ## Rules that must always hold
 1. Every tile bitten from a shadow is in the goat once, at the same size and in the same tint, and
@@ -25,6 +29,9 @@
     my filters leave it out.
 11. Reordering an export's rows never changes its picture or its counts.
 12. The printed counts are just the tiles that the picture has.
+13. With `--top`, every stall is either kept or gathered, exactly once.
+14. Without `--top`, or when nothing is gathered, gathering changes neither the picture nor the
+    counts.
 
 ## Other rules
 - Blank rows are skipped, and a blank name is refused. Blank rows such as `,,` don't count as the
@@ -33,7 +40,9 @@
   row is a header if both of its amounts begin with a letter, and they differ once they're trimmed.
 - In an export, every row that isn't blank has as many cells as the header, even if it's left out. A
   row that's left out needs no valid name or amounts. A heading may be there twice, unless I name it.
-- An export's headings, names and filter values are compared once trimmed, and case counts.
+- An export's headings, names and filter values are compared once trimmed, and case counts. An empty
+  HEADING names the column whose heading is blank.
+- A stray quote, as in an unquoted `9" tart`, is refused in any column.
 - A filter splits at its first `=`, and only a final `*` is special. A space before that is kept, so
   `item=Total *` matches `Total North` and not `Totally nuts`. Filters don't see the header or blank
   rows.
@@ -48,7 +57,7 @@
 - Commas in an amount must mark thousands, as in `"1,200"`. A decimal comma, a currency sign or an
   exponent is refused.
 - An amount has at most 18 decimal places. It can't exceed 10^18, and nor can the first amounts' sum,
-  or either sum of an export's stall.
+  or either sum of an export's stall or the gathered one. A table that needs more exits with 1.
 - A tile is worth 1, unless fractions or size call for a round worth, which is 1, 2 or 5 times a
   power of ten. A table of more than 100 rows is allowed 50 tiles a row, up to a million.
 - A `--tile` that would make more than a million tiles of shadow is refused.
@@ -57,7 +66,13 @@
 - Tiles that touch at a corner are one piece. A lesser cause's patch may be in several pieces. If
   rows tie for main cause, one that has the most tiles is sure to be in one piece.
 - Growth doesn't offset loss. The fringe only marks a gain, and the row's sign gives the figure.
-- Small causes aren't gathered into one. Every row has its own stall.
+- `--top N` keeps the N stalls that lost the most, after an export's filters and sums. The earlier
+  wins a tie, and one that grew lost 0. The rest are gathered into one, but for those that the first
+  open question keeps. If fewer than two would be gathered, none is.
+- The kept stalls stay in order. The gathered one comes last, is named as in "1,200 others", and is
+  never merged with a stall of that name. Its amounts and its `rows` are the exact sums of theirs. It's
+  then a row like any other, for a tile's worth, rounding and tints. "Summed from" doesn't change.
+- N is 1 or more, of any size, and written in digits alone, so `+3`, `3.0` and `1,200` exit with 2.
 - A total loss of less than half a tile gets no goat, and the border says so.
 - The goat has a kid's build up to a loss of 5%, and a beast's from 45%, when it fills the clearing.
   One of about 100 tiles or fewer is a hand-drawn kid.
