@@ -1,5 +1,6 @@
 // Turns amounts into whole tiles.
 import ./amount { Amount }
+import ./ranking
 
 // What one tile stands for.
 pub type Worth = Amount where it > 0
@@ -35,7 +36,7 @@ pub fn share_out(amounts: [Amount], worth: Worth) -> List<Size> {
 
   remainders: List<i128> = amounts.map(amount => amount % worth)
   proof too_few_to_run_out(remainders, worth)
-  goes_up = pick_largest(remainders, nearest(remainders.sum(), worth), worth)
+  goes_up = ranking.pick_largest(remainders, nearest(remainders.sum(), worth), worth)
   var tiles = List<Size>()
   for at, amount in amounts {
     invariant tiles.size == at
@@ -52,61 +53,6 @@ pub fn share_out(amounts: [Amount], worth: Worth) -> List<Size> {
   }
 
   tiles
-}
-
-// Marks the `wanted` largest of the remainders.
-fn pick_largest(remainders: [i128], wanted: Size, worth: Worth) -> List<Bool> {
-  proved require every remainder in remainders { remainder < worth }
-  proved require wanted <= remainders.count(remainder => remainder >= 1)
-  claim result.size == remainders.size and result.count(is_picked => is_picked) == wanted
-  claim every i in 0..result.size {
-    if result[i] { remainders[i] > 0 }
-  }
-
-  claim every i in 0..result.size {
-    every j in 0..result.size {
-      if remainders[i] > remainders[j] and result[j] { result[i] }
-    }
-  }
-
-  // This finds the smallest remainder that's picked, by bisection.
-  var cutoff: i128 = 1, too_high: i128 = worth + 1
-  while too_high - cutoff > 1 {
-    invariant 1 <= cutoff < too_high <= worth + 1
-
-    // The wanted number always lies between these two counts.
-    invariant remainders.count(each => each >= too_high) <= wanted
-    invariant wanted <= remainders.count(each => each >= cutoff)
-
-    middle = (cutoff + too_high) / 2
-    if count_from(remainders, middle) >= wanted { cutoff = middle } else { too_high = middle }
-  }
-
-  var ties = wanted - count_from(remainders, too_high), picked = List<Bool>()
-  for at, remainder in remainders {
-    invariant picked.size == at
-    invariant picked.count(is_picked => is_picked)
-        + ties
-        + remainders[at..].count(each => each >= too_high)
-      == wanted
-    invariant 0
-      <= ties
-      <= remainders[at..].count(each => each >= cutoff)
-        - remainders[at..].count(each => each >= too_high)
-    invariant every i in 0..at {
-      if picked[i] { remainders[i] >= cutoff } else { remainders[i] <= cutoff }
-    }
-
-    wins_tie = remainder == cutoff and ties > 0
-    if wins_tie { ties -= 1 }
-    picked.push(remainder > cutoff or wins_tie)
-  }
-
-  picked
-}
-
-fn count_from(remainders: [i128], least: i128) -> Size {
-  remainders.count(remainder => remainder >= least)
 }
 
 // Each remainder is less than a tile, so they add up to no more tiles than there are remainders.
