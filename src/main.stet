@@ -5,6 +5,7 @@ import system
 import ./amount
 import ./counts
 import ./figures { Row }
+import ./gathering
 import ./picture
 import ./query
 import ./rounding { Worth }
@@ -25,6 +26,7 @@ data Options {
   only: List<Text>,
   // leave out the rows with this value. In either filter, a final * matches any ending
   skip: List<Text>,
+  top: Text?,    // keep the N stalls that lost the most, and gather the rest into one
   counts: Bool,  // print each stall's figures and tiles as CSV, in place of the picture
 }
 
@@ -36,7 +38,8 @@ Options is cli.Cli {
   before as "--before HEADING",
   after as "--after HEADING",
   only as "--only HEADING=VALUE",
-  skip as "--skip HEADING=VALUE"
+  skip as "--skip HEADING=VALUE",
+  top as "--top N"
 }
 
 table Exit    | code: u8 {
@@ -56,21 +59,22 @@ claim before io.save_or_print(_, _) {
     and not io.save_or_print called
 }
 
-// What's drawn is the whole of what was read.
+// What's drawn is the whole of what was read, once any small stalls are gathered.
 claim before figures.parse(text, _) { last read_table returned read and read == text }
 claim before till.parse(text, _) { last read_table returned read and read == text }
 
-claim before picture.draw(drawn, _, _) {
-  (last figures.parse returned parsed and parsed == drawn)
-    or (last till.parse returned summed and summed == drawn)
+claim before gathering.keep_top(stalls, _) {
+  (last figures.parse returned parsed and parsed == stalls)
+    or (last till.parse returned summed and summed == stalls)
 }
+
+claim before picture.draw(drawn, _, _) { last gathering.keep_top returned shown and shown == drawn }
 
 // So is what's counted, and a picture from the same run has the same rows and the same worth.
 claim before picture.draw(_, _, _) { not counts.write called }
 
 claim before counts.write(rows, worth) {
-  ((last figures.parse returned parsed and parsed.rows == rows)
-      or (last till.parse returned summed and summed.rows == rows))
+  (last gathering.keep_top returned shown and shown.rows == rows)
     and every picture.draw(drawn, drawn_worth, _) returned _ {
       drawn.rows == rows and drawn_worth == worth
     }
@@ -125,6 +129,14 @@ fn requested_worth(tile: Str, rows: [Row]) -> Worth {
   worth
 }
 
+// A number that's too large for a Size keeps every stall, just as the largest Size does.
+fn requested_top(top: Text?) -> Size? {
+  text = try top
+  if text.bytes.parse_size_clamped() is some(number) and number >= 1 { return number }
+  message = "--top takes a whole number, 1 or more, and not \"{text}\""
+  fail Failure { exit: :bad_request, message }
+}
+
 fn run(options: Options) {
   claim before read_table(_, checked) { identical(checked, options.out?.path()) }
   claim before io.save_or_print(written, _) { identical(written, options.out?.path()) }
@@ -138,6 +150,7 @@ fn run(options: Options) {
     fail Failure { exit: :bad_request, message: e.message }
   }
 
+  top = requested_top(options.top)
   out = options.out?.path()
   text = read_table(options.file?.path(), out) catch io.Error(e) {
     fail Failure { exit: :bad_request, message: "{e}" }
@@ -150,13 +163,17 @@ fn run(options: Options) {
     fail Failure { exit: :bad_table, message: e.message }
   }
 
+  shown = gathering.keep_top(parsed, top) catch e {
+    fail Failure { exit: :bad_table, message: e.message }
+  }
+
   worth = match options.tile {
-    some(tile) => requested_worth(tile, parsed.rows)
-    none => tally.choose_worth(parsed.rows)
+    some(tile) => requested_worth(tile, shown.rows)
+    none => tally.choose_worth(shown.rows)
   }
 
   if out is not none or not options.counts {
-    svg = picture.draw(parsed, worth, options.title)
+    svg = picture.draw(shown, worth, options.title)
     io.save_or_print(out, add => add(svg)) catch e {
       fail Failure { exit: :lost_output, message: "couldn't write the picture: {e}" }
     }
@@ -164,7 +181,7 @@ fn run(options: Options) {
 
   // These come last, so that a run that can't save its picture prints none.
   if options.counts {
-    listing = counts.write(parsed.rows, worth)
+    listing = counts.write(shown.rows, worth)
     io.with_stdout(add => add(listing)) catch e {
       fail Failure { exit: :lost_output, message: "couldn't write the counts: {e}" }
     }

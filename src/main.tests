@@ -300,3 +300,91 @@ test "a filter needs the three columns, and an =" with scenarios {
       == refusal(2, "{option} takes HEADING=VALUE, and not \"Rye\"")
   })
 }
+
+const five_loaves = "Bun,60,57\nBagel,80,65\nTart,20,20\nRye,100,60\nScone,50,46\n"
+
+test "--top keeps the biggest losses in their order, and gathers the rest last" with scenarios {
+  with_tool(() => {
+    expect run_command("--top 2 --counts", input: five_loaves) == counted(
+      "Bagel,1,80,65,15,1,80,15\nRye,1,100,60,40,1,100,40\n3 others,3,130,123,7,1,130,7\n"
+    )
+  })
+}
+
+test "a stall that has the gathered one's name isn't merged with it" with scenarios {
+  with_tool(() => {
+    input = "Tart,20,15\n2 others,100,70\nBun,90,85\nScone,10,9\n"
+    expect run_command("--top 2 --counts", input: input) == counted(
+      "Tart,1,20,15,5,1,20,5\n2 others,1,100,70,30,1,100,30\n2 others,2,100,94,6,1,100,6\n"
+    )
+  })
+}
+
+test "an export is gathered after its filters and sums" with scenarios {
+  with_tool(() => {
+    scenarios.write_file(
+      "till.csv",
+      """
+        date,item,baked,sold
+        2027-03-01,Tart,20,14
+        2027-03-01,Rye,50,40
+        2027-03-01,Bun,30,27
+        2027-03-01,Scone,10,9
+        2027-03-02,Rye,50,38
+        2027-03-02,Bun,30,27
+        2027-03-02,Scone,10,8
+        ,Total,200,163
+
+        """,
+    )
+    expect run_command("till.csv -o goat.svg {by_item} --skip item=Total --top 2 --counts")
+      == counted("Bun,2,60,54,6,1,60,6\nRye,2,100,78,22,1,100,22\n2 others,3,40,31,9,1,40,9\n")
+    svg = read_file("goat.svg") else panic("it was saved")
+    expect svg.count(`class="stall"`) == 3 and svg.contains(" Summed from 7 of 8 rows.<")
+    expect ["Bun", "Rye", "2 others"].all(name => svg.contains(">{name}</text>"))
+  })
+}
+
+test "rounding and a tile's worth are worked out after gathering" with scenarios {
+  with_tool(() => {
+    input = "Bun,20,18\nRye,100,56\nTart,20,18\nScone,20,18\n"
+    expect run_command("--top 1 --tile 10 --counts", input: input)
+      == counted("Rye,1,100,56,44,10,10,4\n3 others,3,60,54,6,10,6,1\n")
+    expect run_command("--top 1 --counts", input: "Rye,12,7\nBun,2.5,1.75\nTart,1.5,1.25\n")
+      == counted("Rye,1,12,7,5,1,12,5\n2 others,2,4,3,1,1,4,1\n")
+  })
+}
+
+test "a gathered table is drawn as if it had been written that way" with scenarios {
+  with_tool(() => {
+    expect run_command("--top 2", input: "loaf,baked,sold\n{five_loaves}")
+      == run_command("", input: "loaf,baked,sold\nBagel,80,65\nRye,100,60\n3 others,130,123\n")
+  })
+}
+
+test "if fewer than two stalls would be gathered, nothing changes" with scenarios {
+  with_tool(() => {
+    input = "Bun,60,57\nBagel,80,65\nRye,100,60\n"
+    top = each("2", "3", "4", "99999999999999999999999")
+    expect run_command("--top {top} --counts", input: input)
+      == counted("Bun,1,60,57,3,1,60,3\nBagel,1,80,65,15,1,80,15\nRye,1,100,60,40,1,100,40\n")
+    expect run_command("--top {top}", input: input) == run_command("", input: input)
+  })
+}
+
+test "gathering never lets a gain shrink the goat" with scenarios {
+  with_tool(() => {
+    input = "Rye,100,60\nBun,20,15\nTart,10,30\nScone,10,8\n"
+    expect run_command("--top 1 --counts", input: input)
+      == counted("Rye,1,100,60,40,1,100,40\nTart,1,10,30,0,1,10,0\n2 others,2,30,23,7,1,30,7\n")
+    expect run_command(each("", "--top 1"), input: input).stdout.contains("The goat ate 47 of 140.")
+  })
+}
+
+test "--top takes only a whole number, 1 or more" with scenarios {
+  with_tool(() => {
+    top = each("0", "00", "-1", "+3", "2.5", "3.0", "1,200", "1e3", "two", "")
+    expect run_command("--top '{top}' --counts", input: five_loaves)
+      == refusal(2, "--top takes a whole number, 1 or more, and not \"{top}\"")
+  })
+}

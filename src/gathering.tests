@@ -1,0 +1,29 @@
+import ./figures
+
+// Returns the names of the stalls, or else the refusal.
+fn left_by(top: Size, text: Str) -> Text {
+  parsed = figures.parse(text.replace(" ", "\n").replace("MOST", "1000000000000000000"))
+  shown = keep_top(parsed, top) catch e { return e.message }
+  shown.rows.map(row => row.name).join(", ")
+}
+
+test "the earlier stall wins a tie, even if neither lost anything" {
+  expect left_by(2, "a,2,1 b,9,8 c,9,7 d,1,0") == "a, c, 2 others"
+  expect left_by(2, "a,1,9 b,5,5 c,9,7 d,5,5") == "a, c, 2 others"
+}
+
+test "a stall that grew is kept just if it would cancel a loss" {
+  expect left_by(1, "a,1,9 b,9,0 c,2,1 d,5,5 e,0,1") == "a, b, e, 2 others"
+  expect left_by(1, "a,1,9 b,9,0 c,2,1") == "a, b, c"
+  expect left_by(2, "a,1,9 b,9,0 c,2,1 d,5,5 e,0,1") == "b, c, 3 others"
+}
+
+test "the gathered stall's name marks thousands" {
+  expect left_by(1, "a,2,1 ".repeat(1201)) == "a, 1,200 others"
+}
+
+test "the gathered stall's amounts have the same limit as any other's" {
+  expect left_by(1, "a,0,0 b,MOST,MOST c,0,0") == "a, 2 others"
+  expect left_by(1, "a,2,1 b,0,MOST " + each("c,0,0.1", "c,0,MOST ".repeat(200)))
+    == "the second amounts that --top gathers add up to more than 10^18"
+}
