@@ -27,3 +27,38 @@ test "the gathered stall's amounts have the same limit as any other's" {
   expect left_by(1, "a,2,1 b,0,MOST " + each("c,0,0.1", "c,0,MOST ".repeat(200)))
     == "the second amounts that --top gathers add up to more than 10^18"
 }
+
+// The range is small, so that ties are common.
+type Few = Int where 0 <= it <= 4
+
+// A slow model, from the ticket's words and rule 3.
+fn gathered_by_hand(rows: [Row], top: Size) -> List<Row> {
+  var rest = rows.sorted_by(row => min(row.after - row.before, 0))
+  rest.remove_range(0, min(top, rows.size))
+  net_loss = max(rest.sum(row => row.before - row.after), 0)
+  if net_loss != rest.sum(row => max(row.before - row.after, 0)) {
+    rest.retain(row => row.after <= row.before)
+  }
+
+  if rest.size < 2 { return rows }
+  others = Row {
+    name: "{rest.size} others",
+    before: Amount(rest.sum(row => row.before)),
+    after: Amount(rest.sum(row => row.after)),
+    sources: rest.sum(row => row.sources),
+  }
+
+  rows.filter(row => not rest.has(row)) + [others]
+}
+
+test "stalls are gathered as they would be by hand" (stalls: List<(Few, Few, Few)>, more: Few) {
+  rows = List.filled_by(stalls.size, at => {
+    (before, after, sources) = stalls[at]
+    Row { name: "{at}", before: Amount(before), after: Amount(after), sources: sources + 1 }
+  })
+
+  parsed = Figures { rows, headings: ("baked", "sold"), export_rows: 1000 }
+  shown = keep_top(parsed, 1 + more)
+  expect shown == Figures { ..parsed, rows: gathered_by_hand(rows, 1 + more) }
+  expect shown.rows.sum(row => row.loss()) == rows.sum(row => row.loss())
+}

@@ -388,3 +388,12 @@ test "--top takes only a whole number, 1 or more" with scenarios {
       == refusal(2, "--top takes a whole number, 1 or more, and not \"{top}\"")
   })
 }
+
+test "a gathered stall that's too large is refused, and harms no file" with scenarios {
+  with_tool(() => {
+    input = "Rye,2,1\nBun,0,1000000000000000000\nTart,0,1\n"
+    expect run_command("--top 1 --counts -o old.svg", input: input)
+      == refusal(1, "the second amounts that --top gathers add up to more than 10^18")
+    expect read_file("old.svg") == old_picture
+  })
+}

@@ -1,5 +1,5 @@
 #!/bin/sh
-# Draws the most tiles that are allowed, all of them eaten, a very long table and a year's export.
+# Draws the most tiles that are allowed, all of them eaten, very long tables and a year's export.
 set -eu
 
 goat_tiles() {
@@ -24,3 +24,11 @@ timeout 30 "$PROGRAM" year.csv --by item --before baked --after sold --skip 'ite
 test "$(grep -c '^item [0-9]*,8000,242000,238000,4000,2000,121,2$' counts.csv)" = 24
 test "$(goat_tiles < year.svg)" = 48
 grep -q 'Summed from 192,000 of 200,000 rows\.' year.svg
+
+# Of 200,000 stalls, each loses more than the one before.
+awk 'BEGIN { for (i = 1; i <= 200000; i++) print "row " i "," i ",0" }' > many.csv
+timeout 30 "$PROGRAM" many.csv --top 100000 --counts > counts.csv
+test "$(wc -l < counts.csv)" -eq 100002
+tail -n 1 counts.csv | grep -q '^"100,000 others",100000,5000050000,0,5000050000,'
+timeout 30 "$PROGRAM" many.csv --top 3 -o many.svg
+test "$(grep -c 'class="stall"' many.svg)" = 4
