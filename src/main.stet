@@ -131,6 +131,8 @@ fn requested_worth(tile: Str, rows: [Row]) -> Worth {
 
 // A number that's too large for a Size keeps every stall, just as the largest Size does.
 fn requested_top(top: Text?) -> Size? {
+  claim if succeeds { (result is none) == (top is none) }
+
   text = try top
   if text.bytes.parse_size_clamped() is some(number) and number >= 1 { return number }
   message = "--top takes a whole number, 1 or more, and not \"{text}\""
@@ -140,6 +142,7 @@ fn requested_top(top: Text?) -> Size? {
 fn run(options: Options) {
   claim before read_table(_, checked) { identical(checked, options.out?.path()) }
   claim before io.save_or_print(written, _) { identical(written, options.out?.path()) }
+  claim before gathering.keep_top(_, count) { (count is none) == (options.top is none) }
 
   // No counts are printed unless the picture, if there's to be one, has been saved.
   claim before counts.write(_, _) { options.out is none or io.save_or_print returned _ }

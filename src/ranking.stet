@@ -18,6 +18,12 @@ pub fn pick_largest(values: [i128], wanted: Size, ceiling: Amount) -> List<Bool>
     }
   }
 
+  claim every j in 0..result.size {
+    every i in 0..j {
+      if values[i] == values[j] and result[j] { result[i] }
+    }
+  }
+
   // This finds the smallest value that's picked, by bisection.
   var cutoff: i128 = 0, too_high: i128 = ceiling + 1
   while too_high - cutoff > 1 {
@@ -43,6 +49,12 @@ pub fn pick_largest(values: [i128], wanted: Size, ceiling: Amount) -> List<Bool>
       <= values[at..].count(each => each >= cutoff) - values[at..].count(each => each >= too_high)
     invariant every i in 0..at {
       if picked[i] { values[i] >= cutoff } else { values[i] <= cutoff }
+    }
+
+    invariant every i in 0..at {
+      if values[i] == cutoff and not picked[i] {
+        ties == 0 and every j in i..at { values[j] != cutoff or not picked[j] }
+      }
     }
 
     wins_tie = value == cutoff and ties > 0
