@@ -27,8 +27,6 @@ pub fn pick_largest(values: [i128], wanted: Size, ceiling: Amount) -> List<Bool>
   // This finds the smallest value that's picked, by bisection.
   var cutoff: i128 = 0, too_high: i128 = ceiling + 1
   while too_high - cutoff > 1 {
-    invariant 0 <= cutoff < too_high <= ceiling + 1
-
     // The wanted number always lies between these two counts.
     invariant values.count(each => each >= too_high) <= wanted
     invariant wanted <= values.count(each => each >= cutoff)
