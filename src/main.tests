@@ -109,6 +109,16 @@ test "a table that's sorted on its way in isn't overwritten" with scenarios {
   })
 }
 
+test "March isn't drawn over February's table" with scenarios {
+  with_tool(() => {
+    scenarios.write_file("feb.csv", "Rye,30,20\n")
+    scenarios.write_file("mar.csv", "Rye,40,25\n")
+    result = run_command("-o feb.csv mar.csv --counts")
+    expect result.exit_code == 2 and result.stdout == "" and result.stderr.contains("--out")
+    expect run_command("feb.csv --counts") == counted("Rye,1,30,20,10,1,30,10\n")
+  })
+}
+
 // Any file can be made into a table on its way through a pipe, as by cut, iconv or gunzip.
 test "a piped run spares a file of any other bytes" (first: u8, rest: List<u8>) with scenarios {
   with_tool(() => {

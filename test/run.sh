@@ -33,10 +33,17 @@ refused '"$PROGRAM" /dev/stdin -o in.csv < in.csv'
 mkfifo pipe
 refused 'tr a-z A-Z < in.csv > pipe & "$PROGRAM" pipe -o in.csv'
 
-# A table that's named may replace any other file, even a copy of itself.
-cp in.csv copy.csv
-"$PROGRAM" in.csv -o copy.csv
-cmp copy.csv printed.svg
+# Nor is it by the picture of another table.
+printf 'Rye,40,25\n' > mar.csv
+refused '"$PROGRAM" -o in.csv mar.csv'
+refused '"$PROGRAM" /dev/stdin -o in.csv < mar.csv'
+
+# Bash passes a long here-string as a file of its own.
+awk 'BEGIN { for (i = 1; i <= 9000; i++) print "item " i ",10,7" }' > t.csv
+cp t.csv copy.csv
+export long='"$PROGRAM" /dev/stdin --top 3 -o t.csv <<< "$(cat t.csv)"'
+refused 'bash -c "$long"'
+cmp t.csv copy.csv
 
 # One on standard input may replace an empty file or a picture, or go to a stream.
 : > empty.svg
