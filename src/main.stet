@@ -59,6 +59,13 @@ claim before io.save_or_print(_, _) {
     and not io.save_or_print called
 }
 
+// It replaces nothing but an empty file or a picture.
+claim before io.save_or_print(out, _) {
+  if out is some(file) {
+    is_own_stream(file) or has_contents(file) returned false or is_picture(file) returned true
+  }
+}
+
 // What's drawn is the whole of what was read, once any small stalls are gathered.
 claim before figures.parse(text, _) { last read_table returned read and read == text }
 claim before till.parse(text, _) { last read_table returned read and read == text }
@@ -102,6 +109,11 @@ fn check_output(file: Path, source: Path?) {
     message = "--out would overwrite a file that isn't a picture, and may be the table"
     fail Failure { exit: :bad_request, message }
   }
+}
+
+// What's written to these is printed, wherever the shell has sent them, and replaces no file.
+fn is_own_stream(path: Path) -> Bool {
+  path.display() is "/dev/stdout" | "/dev/stderr" | "/dev/fd/1" | "/dev/fd/2"
 }
 
 // It's false for a pipe or a device.

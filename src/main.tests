@@ -119,14 +119,33 @@ test "March isn't drawn over February's table" with scenarios {
   })
 }
 
-// Any file can be made into a table on its way through a pipe, as by cut, iconv or gunzip.
-test "a piped run spares a file of any other bytes" (first: u8, rest: List<u8>) with scenarios {
+// How many of a picture's first bytes a file begins with. It takes all 12 to pass for one.
+type Likeness = Int where 0 <= it <= 12
+
+fn expect_only_pictures_replaced(original: [u8], table_arguments: Str) {
+  scenarios.write_file("mine", original)
+  result = run_command("{table_arguments} --counts -o mine", input: bakery)
+  if original.is_empty() or original.starts_with(`<svg xmlns="`) {
+    expect result.exit_code == 0 and read_file("mine") == run_command("in.csv").stdout
+  } else {
+    expect result.exit_code == 2 and result.stdout == "" and result.stderr.contains("--out")
+    expect scenarios.read_file_bytes("mine") is some(now) and now == original
+  }
+}
+
+test "however the table arrives, just an empty file or a picture is replaced" (
+  likeness: Likeness,
+  rest: List<u8>,
+) with scenarios {
   with_tool(() => {
-    original = [first] + rest
-    scenarios.write_file("source", original)
-    expect run_command("-o source", input: bakery).exit_code == 2
-    expect scenarios.read_file_bytes("source") == original
+    for arguments in ["", "-", "in.csv", "in.csv --by loaf --before baked --after sold"] {
+      expect_only_pictures_replaced(concat([old_picture.bytes[..likeness], rest]), arguments)
+    }
   })
+}
+
+test "so it is of a file that's cut short within a picture's opening" with scenarios {
+  with_tool(() => expect_only_pictures_replaced(old_picture.bytes[..each(0..=12)], "in.csv"))
 }
 
 test "an earlier picture is replaced, though it's longer than the table" with scenarios {
