@@ -32,6 +32,7 @@
 13. With `--top`, every stall is either kept or gathered, exactly once.
 14. Without `--top`, or when nothing is gathered, gathering changes neither the picture nor the
     counts.
+15. No run replaces a file that holds anything but a picture.
 
 ## Other rules
 - Blank rows are skipped, and a blank name is refused. Blank rows such as `,,` don't count as the
@@ -93,7 +94,8 @@
 - A name or heading in a right-to-left script keeps its place in a line that reads left to right.
 - A long name is cut short on its sign and in the border. Figures never are.
 - The same table and options always give the same picture.
-- `--out` can't be the table. One that comes on standard input or through a named pipe could be from
-  any file, so then `--out` only replaces an empty file, or a picture that begins with
-  `<svg xmlns="`, as this program's do.
-- The shell's own `>` and `>>` are the user's affair.
+- `--out` is checked once the table is read, before any fault in it is reported, and again just
+  before the save. A file that can't be read is refused, since it may not be a picture.
+- The shell's own `>` and `>>` are the user's affair. So an `--out` of `/dev/stdout`, `/dev/stderr`,
+  `/dev/fd/1` or `/dev/fd/2` prints, whatever that stream's file holds, unless it's the named table.
+  Any other name for that file is checked as the file is.

@@ -96,18 +96,21 @@ fn read_table(path: Path?, out: Path?) -> Text {
   bytes.into_text() else fail Failure { exit: :bad_table, message: "the table isn't UTF-8 text" }
 }
 
-// Fails if the table may have come from this file. `source` is none for standard input.
+// Fails unless the picture may be written to this file. `source` is none for standard input.
 fn check_output(file: Path, source: Path?) {
-  if not has_contents(file) { return }
+  {
+    if not has_contents(file) { return }
 
-  if source is some(path) and has_contents(path) {
-    if io.is_same_file(path, file) {
+    if source is some(path) and io.is_same_file(path, file) {
       fail Failure { exit: :bad_request, message: "--out would overwrite the table" }
     }
-  } else if not is_picture(file) {
-    // A stream doesn't say where its bytes came from, or what was done to them on the way.
-    message = "--out would overwrite a file that isn't a picture, and may be the table"
-    fail Failure { exit: :bad_request, message }
+
+    if not is_own_stream(file) and not is_picture(file) {
+      message = "--out would overwrite a file that isn't a picture"
+      fail Failure { exit: :bad_request, message }
+    }
+  } catch io.Error(e) {
+    fail Failure { exit: :bad_request, message: "--out can't be checked: {e}" }
   }
 }
 
@@ -189,6 +192,9 @@ fn run(options: Options) {
 
   if out is not none or not options.counts {
     svg = picture.draw(shown, worth, options.title)
+
+    // A large picture takes a minute to draw, and the file may have been written since its check.
+    if out is some(file) { check_output(file, options.file?.path()) }
     io.save_or_print(out, add => add(svg)) catch e {
       fail Failure { exit: :lost_output, message: "couldn't write the picture: {e}" }
     }

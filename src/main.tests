@@ -97,7 +97,7 @@ test "a table that's piped in isn't overwritten, with or without its header" wit
   with_tool(() => {
     piped = each(bakery, bakery.trim_prefix("loaf,baked,sold\n"))
     expect run_command(each("-o in.csv", "- -o in.csv"), input: piped)
-      == refusal(2, "--out would overwrite a file that isn't a picture, and may be the table")
+      == refusal(2, "--out would overwrite a file that isn't a picture")
     expect read_file("in.csv") == bakery
   })
 }
@@ -126,7 +126,8 @@ fn expect_only_pictures_replaced(original: [u8], table_arguments: Str) {
   scenarios.write_file("mine", original)
   result = run_command("{table_arguments} --counts -o mine", input: bakery)
   if original.is_empty() or original.starts_with(`<svg xmlns="`) {
-    expect result.exit_code == 0 and read_file("mine") == run_command("in.csv").stdout
+    expect result.exit_code == 0
+    expect read_file("mine") == run_command(table_arguments, input: bakery).stdout
   } else {
     expect result.exit_code == 2 and result.stdout == "" and result.stderr.contains("--out")
     expect scenarios.read_file_bytes("mine") is some(now) and now == original
@@ -146,6 +147,14 @@ test "however the table arrives, just an empty file or a picture is replaced" (
 
 test "so it is of a file that's cut short within a picture's opening" with scenarios {
   with_tool(() => expect_only_pictures_replaced(old_picture.bytes[..each(0..=12)], "in.csv"))
+}
+
+test "a file that can't be read isn't taken for a picture" with scenarios {
+  with_tool(() => {
+    scenarios.main_host().edit_disk(disk => { disk.denied = ["old.svg"] })
+    expect run_command("in.csv --counts -o old.svg")
+      == refusal(2, `--out can't be checked: "old.svg": access is denied`)
+  })
 }
 
 test "an earlier picture is replaced, though it's longer than the table" with scenarios {

@@ -45,14 +45,26 @@ export long='"$PROGRAM" /dev/stdin --top 3 -o t.csv <<< "$(cat t.csv)"'
 refused 'bash -c "$long"'
 cmp t.csv copy.csv
 
-# One on standard input may replace an empty file or a picture, or go to a stream.
+# The picture may replace an empty file or another picture, or go to a stream.
 : > empty.svg
 for out in empty.svg saved.svg; do
   "$PROGRAM" -o "$out" < in.csv
   cmp "$out" printed.svg
 done
+cat mar.csv | "$PROGRAM" /dev/stdin -o saved.svg
+grep -q 'Rye, in the goat: 15 tiles' saved.svg
 "$PROGRAM" -o /dev/stdout < in.csv | cmp - printed.svg
 "$PROGRAM" -o /dev/null < in.csv
+
+# Printing after what a stream's file already holds replaces nothing.
+echo diary > log
+"$PROGRAM" in.csv -o /dev/stdout >> log
+"$PROGRAM" in.csv -o /dev/fd/1 >> log
+"$PROGRAM" in.csv -o /dev/stderr 2>> log
+"$PROGRAM" -o /dev/fd/2 < in.csv 2>> log
+echo diary | cat - printed.svg printed.svg printed.svg printed.svg | cmp - log
+refused '"$PROGRAM" in.csv -o /dev/stdout >> in.csv'
+refused '"$PROGRAM" mar.csv -o in.csv >> in.csv'
 
 # Counts that are lost aren't passed off as printed.
 if test -c /dev/full; then
