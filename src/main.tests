@@ -419,6 +419,42 @@ test "gathering never lets a gain shrink the goat" with scenarios {
   })
 }
 
+test "--top keeps more stalls, rather than blame the gathered one" with scenarios {
+  with_tool(() => {
+    input = "Rye,100,60\nBun,50,20\nTart,50,25\nScone,20,15\n"
+    expect run_command("--top 1 --counts -o goat.svg", input: input)
+      == counted("Rye,1,100,60,40,1,100,40\nBun,1,50,20,30,1,50,30\n2 others,2,70,40,30,1,70,30\n")
+    expect read_file("goat.svg") is some(svg) and svg.contains("Main cause: Rye (40).")
+  })
+}
+
+test "the gathered stall can't tie with the worst, even if then none is gathered" with scenarios {
+  with_tool(() => {
+    expect run_command("--top 1 --counts", input: "Tart,50,30\nRye,100,60\nBun,50,30\n")
+      == counted("Tart,1,50,30,20,1,50,20\nRye,1,100,60,40,1,100,40\nBun,1,50,30,20,1,50,20\n")
+  })
+}
+
+test "N rises no further than it must, and a gain doesn't excuse the rest" with scenarios {
+  with_tool(() => {
+    input = "Roll,10,7\nRye,100,90\nTart,10,30\nBun,20,14\nScone,20,14\nPie,5,5\n"
+    expect run_command("--top 1 --counts", input: input) == counted("""
+      Rye,1,100,90,10,1,100,10
+      Tart,1,10,30,0,1,10,0
+      Bun,1,20,14,6,1,20,6
+      3 others,3,35,26,9,1,35,9
+
+      """)
+  })
+}
+
+test "N doesn't rise if nothing was lost" with scenarios {
+  with_tool(() => {
+    expect run_command("--top 1 --counts", input: "Rye,10,10\nBun,10,10\nTart,10,12\n")
+      == counted("Rye,1,10,10,0,1,10,0\n2 others,2,20,22,0,1,20,0\n")
+  })
+}
+
 test "--top takes only a whole number, 1 or more" with scenarios {
   with_tool(() => {
     top = each("0", "00", "-1", "+3", "2.5", "3.0", "1,200", "1e3", "two", "")
