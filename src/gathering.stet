@@ -32,6 +32,9 @@ pub fn keep_top(take figures: Figures, top: Size?) -> Figures {
       and result.headings == given.headings
   }
 
+  // Nor does it move the blame: the main causes are the same stalls, in the same order.
+  claim if succeeds { main_causes(result.rows) == main_causes(given.rows) }
+
   wanted = top else return figures
   is_gathered = choose(figures.rows, wanted)
   var kept = List<Row>(), rest = List<Row>()
@@ -48,6 +51,10 @@ pub fn keep_top(take figures: Figures, top: Size?) -> Figures {
   proof losses_add_up(rest)
   kept.push(sum_of(rest))
   Figures { ..figures, rows: kept }
+}
+
+spec fn main_causes(rows: [Row]) -> [Row] {
+  rows.filter(row => lost(row) > 0 and every other in rows { lost(other) <= lost(row) })
 }
 
 spec fn marked(rows: [Row], marks: [Bool], mark: Bool) -> [Row] {

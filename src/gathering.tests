@@ -1,4 +1,5 @@
 import ./figures
+import ./inscription
 
 // Returns the names of the stalls, or else the refusal.
 fn left_by(top: Size, text: Str) -> Text {
@@ -61,4 +62,14 @@ test "stalls are gathered as they would be by hand" (stalls: List<(Few, Few, Few
   shown = keep_top(parsed, 1 + more)
   expect shown == Figures { ..parsed, rows: gathered_by_hand(rows, 1 + more) }
   expect shown.rows.sum(row => row.loss()) == rows.sum(row => row.loss())
+}
+
+type Stalls = List<(Few, Few)> where 1 <= it.size <= 12
+
+test "the border's verdict is the same, with or without --top" (stalls: Stalls, more: Few) {
+  rows = List.filled_by(stalls.size, at => {
+    Row { name: "{at}", before: Amount(stalls[at].0), after: Amount(stalls[at].1) }
+  })
+
+  expect inscription.verdict(keep_top(Figures { rows }, 1 + more).rows) == inscription.verdict(rows)
 }
