@@ -1,14 +1,7 @@
 # Notes
 
 ## Open questions about the spec
-- What should `--top` do with a stall that grew? Summed with stalls that lost, its gain would cancel
-  their loss and shrink the goat, against rule 3. Biting the sum by their whole loss would break rule
-  2. So for now, if any stall outside the top N lost something, those that grew are kept too, and
-  more than N may be kept. With `--top 1`, `Rye,100,60`, `Bun,20,15`, `Tart,10,30` and `Scone,10,8`
-  give Rye, Tart and "2 others", and a goat of 47. Gathering all three would give one of 40. Would
-  a second gathered stall, for those that grew, be better?
-- May the gathered stall be the main cause? For now it is if it lost the most, as in "Main cause: 37
-  others", since its patch is then the biggest.
+None.
 
 ## Rules that must always hold
 1. Every tile bitten from a shadow is in the goat once, at the same size and in the same tint, and
@@ -33,6 +26,9 @@
 14. Without `--top`, or when nothing is gathered, gathering changes neither the picture nor the
     counts.
 15. No run replaces a file that holds anything but a picture.
+16. `--top` never changes the main causes or the total loss, and no patch is bigger than the biggest
+    of theirs.
+17. `--top` raises N only if the gathered stall would lose something, and no less than my worst stall.
 
 ## Other rules
 - Blank rows are skipped, and a blank name is refused. Blank rows such as `,,` don't count as the
@@ -68,8 +64,8 @@
   rows tie for main cause, one that has the most tiles is sure to be in one piece.
 - Growth doesn't offset loss. The fringe only marks a gain, and the row's sign gives the figure.
 - `--top N` keeps the N stalls that lost the most, after an export's filters and sums. The earlier
-  wins a tie, and one that grew lost 0. The rest are gathered into one, but for those that the first
-  open question keeps. If fewer than two would be gathered, none is.
+  wins a tie, and one that grew lost 0. The rest are gathered into one, but if any of them lost
+  something, those that grew are kept too. If fewer than two would be gathered, none is.
 - The kept stalls stay in order. The gathered one comes last, is named as in "1,200 others", and is
   never merged with a stall of that name. Its amounts and its `rows` are the exact sums of theirs. It's
   then a row like any other, for a tile's worth, rounding and tints. "Summed from" doesn't change.

@@ -1,4 +1,6 @@
 // Keeps the stalls that lost the most, and gathers the rest into one.
+part proofs/gathering
+
 import ./amount { Amount }
 import ./figures { Figures, Row, Unreadable }
 import ./ranking
@@ -10,7 +12,9 @@ pub fn keep_top(take figures: Figures, top: Size?) -> Figures {
   claim if top is none { succeeds and result == given }
 
   // Every stall is kept in its order, or else summed into the last one.
-  claim if top is some(count) and choose(given.rows, count) returns marks {
+  claim if top is some(asked)
+      and raised(given.rows, asked) returns count
+      and choose(given.rows, count) returns marks {
     small = marked(given.rows, marks, true)
     if small.size < 2 {
       succeeds and result == given
@@ -36,10 +40,63 @@ pub fn keep_top(take figures: Figures, top: Size?) -> Figures {
   claim if succeeds { main_causes(result.rows) == main_causes(given.rows) }
 
   wanted = top else return figures
-  is_gathered = choose(figures.rows, wanted)
+  is_gathered = choose(figures.rows, raised(figures.rows, wanted))
+  (kept, rest) = split(figures.rows, is_gathered)
+  if rest.size < 2 { return figures }
+  others = sum_of(rest)
+  proof losses_add_up(rest)
+  proof totals_stay(figures.rows, kept, rest, others)
+  proof causes_stay(figures.rows, is_gathered, others)
+  Figures { ..figures, rows: kept + [others] }
+}
+
+// Raises `top` by as little as it takes for the gathered stall not to be a main cause.
+fn raised(rows: [Row], top: Size) -> Size {
+  claim result >= top
+  claim every count in top..=result {
+    if choose(rows, Size(count)) returns marks { takes_blame(rows, marks) == (count < result) }
+  }
+
+  if not is_blamed(rows, top) { return top }
+
+  // Keeping more stalls never adds to the gathered one's loss, so bisection finds the fewest.
+  var too_few = top, enough = rows.size
+  while enough - too_few > 1 {
+    invariant top <= too_few < enough <= rows.size
+    invariant is_blamed(rows, too_few)
+    invariant if choose(rows, enough) returns marks { not takes_blame(rows, marks) }
+
+    middle = (too_few + enough) / 2
+    if is_blamed(rows, middle) { too_few = middle } else { enough = middle }
+  }
+
+  prove every count in top..enough {
+    if choose(rows, Size(count)) returns marks { takes_blame(rows, marks) }
+  } by {
+    fewer_are_blamed(rows, Size(count), too_few)
+  }
+
+  enough
+}
+
+// Whether keeping `top` would leave a gathered stall that lost something, and no less than any.
+fn is_blamed(rows: [Row], top: Size) -> Bool {
+  claim choose(rows, top) returns _ and result == takes_blame(rows, choose(rows, top))
+
+  (_, rest) = split(rows, choose(rows, top))
+  loss = rest.sum(row => row.loss())
+  rest.size >= 2 and loss > 0 and rows.all(row => row.loss() <= loss)
+}
+
+// Returns the stalls that are kept, and then the rest.
+fn split(rows: [Row], is_gathered: [Bool]) -> (List<Row>, List<Row>) {
+  proved require is_gathered.size == rows.size
+  claim result.0 == marked(rows, is_gathered, false) and result.1 == marked(rows, is_gathered, true)
+  claim is_permutation(result.0 + result.1, rows)
+
   var kept = List<Row>(), rest = List<Row>()
-  for at, row in figures.rows {
-    spec done = figures.rows[..at]
+  for at, row in rows {
+    spec done = rows[..at]
 
     invariant kept == marked(done, is_gathered, false) and rest == marked(done, is_gathered, true)
     invariant is_permutation(kept + rest, done)
@@ -47,14 +104,26 @@ pub fn keep_top(take figures: Figures, top: Size?) -> Figures {
     if is_gathered[at] { rest.push(row) } else { kept.push(row) }
   }
 
-  if rest.size < 2 { return figures }
-  proof losses_add_up(rest)
-  kept.push(sum_of(rest))
-  Figures { ..figures, rows: kept }
+  (kept, rest)
 }
 
-spec fn main_causes(rows: [Row]) -> [Row] {
-  rows.filter(row => lost(row) > 0 and every other in rows { lost(other) <= lost(row) })
+spec fn main_causes(rows: [Row]) -> [Row] { losing(rows, worst_loss(rows)) }
+
+spec fn losing(rows: [Row], loss: Int) -> [Row] {
+  rows.filter(row => lost(row) == loss and loss > 0)
+}
+
+spec fn worst_loss(rows: [Row]) -> Int {
+  claim result >= 0 and every row in rows { lost(row) <= result }
+  claim result == 0 or any row in rows { lost(row) == result }
+
+  last = rows.last() else return 0
+  max(worst_loss(rows[..rows.size - 1]), lost(last))
+}
+
+spec fn takes_blame(rows: [Row], marks: [Bool]) -> Bool {
+  rest = marked(rows, marks, true)
+  rest.size >= 2 and rest.sum(row => lost(row)) >= max(worst_loss(rows), 1)
 }
 
 spec fn marked(rows: [Row], marks: [Bool], mark: Bool) -> [Row] {
@@ -122,11 +191,4 @@ fn sum_of(rest: [Row]) -> Row {
     after,
     sources: rest.sum(row => row.sources),
   }
-}
-
-// Unless a gain meets a loss, a sum of stalls loses just what they did.
-proof fn losses_add_up(rows: [Row]) {
-  require rows.all(row => row.after <= row.before) or rows.all(row => row.after >= row.before)
-  claim rows.sum(row => lost(row))
-    == max(rows.sum(row => row.before) - rows.sum(row => row.after), 0)
 }

@@ -27,8 +27,16 @@ grep -q 'Summed from 192,000 of 200,000 rows\.' year.svg
 
 # Of 200,000 stalls, each loses more than the one before.
 awk 'BEGIN { for (i = 1; i <= 200000; i++) print "row " i "," i ",0" }' > many.csv
-timeout 30 "$PROGRAM" many.csv --top 100000 --counts > counts.csv
-test "$(wc -l < counts.csv)" -eq 100002
+
+# Only the first 631 together lose less than the last, so N has to rise nearly all the way.
+timeout 30 "$PROGRAM" many.csv --top 1 --counts > counts.csv
+test "$(wc -l < counts.csv)" -eq 199371
+tail -n 1 counts.csv | grep -q '^631 others,631,199396,0,199396,'
+
+# Beside a stall that loses more than all of them, it needn't rise at all.
+echo worst,30000000000,0 >> many.csv
+timeout 30 "$PROGRAM" many.csv --top 100001 --counts > counts.csv
+test "$(wc -l < counts.csv)" -eq 100003
 tail -n 1 counts.csv | grep -q '^"100,000 others",100000,5000050000,0,5000050000,'
 timeout 30 "$PROGRAM" many.csv --top 3 -o many.svg
 test "$(grep -c 'class="stall"' many.svg)" = 4
