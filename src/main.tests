@@ -93,6 +93,13 @@ test "a refusal says why, and harms no file" with scenarios {
   })
 }
 
+test "a table in Latin-1 is refused, with its line" with scenarios {
+  with_tool(() => {
+    expect run_command("", input: concat(["Rye,30,20\nCr", [u8(0xea)], "pe,3,2\n"]))
+      == refusal(1, "line 2: the table isn't UTF-8 text")
+  })
+}
+
 test "a table that's piped in isn't overwritten, with or without its header" with scenarios {
   with_tool(() => {
     piped = each(bakery, bakery.trim_prefix("loaf,baked,sold\n"))
