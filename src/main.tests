@@ -327,6 +327,40 @@ test "a bad row that the filters let through is refused, with its line" with sce
   })
 }
 
+// It has a byte-order mark, both line endings, a blank line and a cell of two lines.
+const awkward_export = [
+  "\u{feff}item,baked,sold,note\r\n",
+  "Crêpe,30,20,\n",
+  "\n",
+  "Bun,9,8,\"rain,\n",
+  "then sun\"\r\n",
+  "Total,39,28,🍞",
+]
+
+// A Latin-1 letter, a stray continuation, a cut-off character, an overlong one and a surrogate.
+const bad_bytes: List<List<u8>> = [[0xea], [0x80], [0xf0, 0x9f], [0xc0, 0x8a], [0xed, 0xa0, 0x80]]
+
+test "wherever the first bad byte is, its line is named" with scenarios {
+  with_tool(() => {
+    at = each(0..awkward_export.size)
+    letters = awkward_export[at].trim_suffix("\n").char_list()
+    for column in 0..=letters.size {
+      start = awkward_export[..at].join("") + letters[..column].map(c => "{c}").join("")
+      rest = awkward_export.join("").trim_prefix(start)
+      for bad in bad_bytes {
+        for input in [
+          concat([start, bad]),
+          concat([start, bad, rest]),
+          concat([start, bad, rest, bad]),
+        ] {
+          expect run_command("{by_item} --skip item=Total --counts", input: input)
+            == refusal(1, "line {at + 1}: the table isn't UTF-8 text")
+        }
+      }
+    }
+  })
+}
+
 test "a misspelt filter is refused by name" with scenarios {
   with_tool(() => {
     input = "item,baked,sold\nRye,30,20\nBun,30,15\nTotal,60,35\n"
