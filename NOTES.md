@@ -43,6 +43,8 @@ None.
 - A filter splits at its first `=`, and only a final `*` is special. A space before that is kept, so
   `item=Total *` matches `Total North` and not `Totally nuts`. Filters don't see the header or blank
   rows.
+- A table that isn't UTF-8 is refused before any other fault in it, with the line of its first bad
+  byte, even in a column or a row that isn't used. Each line feed ends a line, even in a quoted cell.
 - An export is refused for a fault in its header, or else its first line at fault, or else a filter
   that matches no row, or else because no row counts.
 - An export's stalls are ordered by their names' code points, and each is then a row under the rules

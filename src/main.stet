@@ -93,7 +93,12 @@ fn read_table(path: Path?, out: Path?) -> Text {
 
   bytes = io.reader_or_stdin(path).read_all()
   if out is some(output) { check_output(output, path) }
-  bytes.into_text() else fail Failure { exit: :bad_table, message: "the table isn't UTF-8 text" }
+  if bytes.find_invalid_utf8() is some(at) {
+    line = 1 + bytes[..at].count(byte => byte == '\n')
+    fail Failure { exit: :bad_table, message: "line {line}: the table isn't UTF-8 text" }
+  }
+
+  bytes.into_text() else panic("no byte is invalid")
 }
 
 // Fails unless the picture may be written to this file. `source` is none for standard input.

@@ -84,7 +84,7 @@ test "a refusal says why, and harms no file" with scenarios {
     scenarios.write_file("latin.csv", [u8(0xe9), ',', '2', ',', '1'])
     expect run_command("-o old.svg", input: "Rye,3,1\nBun,-4,1")
       == refusal(1, `line 2: "-4" is negative`)
-    expect run_command("latin.csv -o old.svg") == refusal(1, "the table isn't UTF-8 text")
+    expect run_command("latin.csv -o old.svg") == refusal(1, "line 1: the table isn't UTF-8 text")
     expect run_command("x -o old.svg") == refusal(2, `"x": no such file or folder`)
     expect run_command("in.csv -o ./in.csv") == refusal(2, "--out would overwrite the table")
     expect run_command("in.csv -o no/new.svg")
