@@ -96,6 +96,18 @@ def check_order(pictures):
                 assert all(x >= middle for _, x in shown[i:]), ascii(line["text"])
 
 
+def seen(line):
+    """The line's visible characters, from left to right."""
+    placed = sorted(zip(line["middles"], line["text"], strict=True), key=lambda pair: pair[0])
+    return "".join(char for _, char in placed if unicodedata.category(char)[0] in "LNPS")
+
+
+def lines_seen(pictures):
+    """Each picture has five lines in its border, and then two on each sign."""
+    lines = iter(measure("".join(pictures), "text { white-space: pre }"))
+    return [[seen(next(lines)) for _ in range(svg.count("<text"))] for svg in pictures]
+
+
 def check_fit(pictures, css=""):
     """Each line stays in its room, give or take half a tile for a letter that leans out."""
     for line in measure(pictures, css):
@@ -145,6 +157,11 @@ if CHROMIUM is None:
     sys.exit()
 
 check_order(draw([("לחם", "נאפו", "נמכרו"), ("שיפון", 30, 30)]))
+
+CHALLAH, LONG_CHALLAH = "חלה 500g", "חלה מתוקה עם צימוקים ושומשום גדולה מאוד לשבת"
+[lines] = lines_seen([draw([(CHALLAH, 60, 20), (LONG_CHALLAH, 60, 40)])])
+assert lines[5] == "500g" + "חלה"[::-1], ascii(lines[5])
+assert lines[7].startswith("…") and lines[7].endswith("חלה"[::-1]), ascii(lines[7])
 
 # Letters and digits of each direction, all of Unicode's direction controls, and paragraph breaks.
 TURNING = "אבجد٣۴жé«\u061c\u200e\u200f\u202a\u202b\u202c\u202d\u202e\u2066\u2067\u2068\u2069\n\x85\u2029"
