@@ -84,6 +84,13 @@ test "each row has an awning and a sign, and a fringe just if it grew" {
   expect signs[1].contains(">4 → 4</text>") and signs[2].contains(">4 → 1 (−3)</text>")
 }
 
+// A mark that can't be seen would still make a line unfamiliar, and so change its width.
+test "a sign with nothing right-to-left has just its name, at its own width if that's safe" {
+  name = each("Rye", "Crêpe", "Хлеб 500g", "食パン\u{3000}🍞", "a\u{a0}\u{a0}b")
+  expect svg_of("{name},60,20").contains(">{name}</text>")
+  expect svg_of("Rye,60,20").contains("fill='{palette.ink}'>Rye</text>")
+}
+
 test "no lettering is painted over a counted tile" {
   svg = svg_of("a,9,4\nb,3,5\nc,2,0")
   expect svg.cut_text("<g class='kept'>").1 is some(rest) and not rest.contains("<text")

@@ -108,6 +108,17 @@ def lines_seen(pictures):
     return [[seen(next(lines)) for _ in range(svg.count("<text"))] for svg in pictures]
 
 
+def check_names(names):
+    """A sign and the title order any words as the border does, even once a sign has cut them."""
+    pictures = [draw([(name, 60, 20)]) for name in names]
+    on_signs = [re.findall(r"<text[^>]*>([^<]*)", svg)[5] for svg in pictures]
+    assert any("…" in words for words in on_signs)
+    quoted = [draw([(words, 60, 20)], f"--title={words}") for words in on_signs]
+    for name, lines, again in zip(names, lines_seen(pictures), lines_seen(quoted), strict=True):
+        in_border = re.fullmatch(r".*Maincause:(.*)\(40\)\.", again[1])[1]
+        assert lines[5] == again[0] == in_border, ascii((name, lines[5], again[0], in_border))
+
+
 def check_fit(pictures, css=""):
     """Each line stays in its room, give or take half a tile for a letter that leans out."""
     for line in measure(pictures, css):
@@ -178,6 +189,11 @@ def turning_picture():
 
 
 check_order("".join(turning_picture() for _ in range(30)))
+
+# Hebrew, Arabic, Syriac, Thaana, N'Ko and ready-made forms, among words that read the other way.
+WORDS = ["חלה", "خبز", "ܐܒ", "ހނ", "ߊߓ", "\ufb2a", "\ufe8f", "Rye", "é", "500g", "12", "٣٤", "(x)", "!", "-"]
+check_names([" ".join(rng.choices(WORDS, k=rng.choice([2, 3, 4, 12]))) for _ in range(40)])
+check_names([turning_name() + " 5g!" for _ in range(15)])
 
 check_fit(draw([("Rye", 30, 14)], "--title", "ЧТО СЪЕЛА НАША КОЗА В ПРОШЛОМ МЕСЯЦЕ, ЯНВАРЬ 2027"))
 
