@@ -90,6 +90,8 @@ None.
   on a letter, unless Unicode has that letter ready made, as it has ệ. A script's own marks, as in
   Thai, take three, or the same one twice.
 - A name or heading in a right-to-left script keeps its place in a line that reads left to right.
+  On a sign, in the border or as the title, words read in the direction of their first letter, so a
+  Hebrew name's "…" is on its left. Unicode's unseen right-to-left controls count as such a script.
 - A long name is cut short on its sign and in the border. Figures never are.
 - The same table and options always give the same picture.
 - `--out` is checked once the table is read, before any fault in it is reported, and again just

@@ -122,6 +122,20 @@ pub fn isolate(words: Str) -> Text {
   "\u{2068}{inside}\u{2069}"
 }
 
+// Makes words that have a line to themselves read as they would within one of ours. Those that only
+// run left to right are left alone, since the isolating marks would have `set` stretch them.
+pub fn isolate_if_needed(words: Str) -> Text {
+  if words.chars.any(is_right_to_left) { isolate(words) } else { words }
+}
+
+// Unicode sets these blocks aside for right-to-left scripts. The last four are its direction
+// controls.
+fn is_right_to_left(c: Char) -> Bool {
+  c is '\u{590}'..='\u{8ff}' | '\u{fb1d}'..='\u{fdff}' | '\u{fe70}'..='\u{fefe}'
+    or c is '\u{10800}'..='\u{10fff}' | '\u{1e800}'..='\u{1efff}'
+    or c is '\u{200f}' | '\u{202b}' | '\u{202e}' | '\u{2067}'
+}
+
 const usual_ems = 0.56
 
 // The viewer chooses the font, so this is a generous guess at the text's width.

@@ -46,7 +46,7 @@ pub fn draw(figures: Figures, worth: Worth, title: Str = usual_title) -> Text {
   svg: Html = """
     <svg xmlns="http://www.w3.org/2000/svg" viewBox="{-margin} {-margin} {size} {size}"
       font-family="{lettering.font}" text-anchor="middle">
-    <title>{title}</title>
+    <title>{lettering.isolate_if_needed(title)}</title>
     <g class="border" transform="scale({border.scale})">
     {border.draw()}
     {draw_inscriptions(border, figures, worth, title, goat_tiles)}
@@ -74,7 +74,7 @@ fn draw_inscriptions(
   heading = Line.within(top, baseline: 0.52, size: 0.5, bottom: 0.6)
   rounding_note = inscription.rounding_line(figures.rows, worth, goat_tiles)
   """
-    {heading.carve(title, is_bold: true)}
+    {heading.carve(lettering.isolate_if_needed(title), is_bold: true)}
     {Line.within(top, 0.87, 0.26, top: 0.65).carve(inscription.verdict(figures.rows))}
     {Line.within(bottom, 0.34, 0.28).carve(inscription.worth_line(worth, goat_tiles), is_bold: true)}
     {Line.within(bottom, 0.62, 0.22).carve(rounding_note)}
@@ -112,7 +112,7 @@ fn draw_sign(sign: Area, row: Row) -> Html {
   """
     <g class="sign">
     {tooltip(row)}
-    {name.carve(name.shorten(row.name), is_bold: true)}
+    {name.carve(lettering.isolate_if_needed(name.shorten(row.name)), is_bold: true)}
     {Line.within(sign, baseline: 0.88, size: 0.38).carve(change(row))}
     </g>
 

@@ -110,12 +110,13 @@ def lines_seen(pictures):
 
 def check_names(names):
     """A sign and the title order any words as the border does, even once a sign has cut them."""
-    pictures = [draw([(name, 60, 20)]) for name in names]
+    # The stall is small, so that the border has room for all that its sign shows.
+    pictures = [draw([(name, 6, 2)]) for name in names]
     on_signs = [re.findall(r"<text[^>]*>([^<]*)", svg)[5] for svg in pictures]
     assert any("…" in words for words in on_signs)
-    quoted = [draw([(words, 60, 20)], f"--title={words}") for words in on_signs]
+    quoted = [draw([(words, 6, 2)], f"--title={words}") for words in on_signs]
     for name, lines, again in zip(names, lines_seen(pictures), lines_seen(quoted), strict=True):
-        in_border = re.fullmatch(r".*Maincause:(.*)\(40\)\.", again[1])[1]
+        in_border = re.fullmatch(r".*Maincause:(.*)\(4\)\.", again[1])[1]
         assert lines[5] == again[0] == in_border, ascii((name, lines[5], again[0], in_border))
 
 
