@@ -1,0 +1,50 @@
+#!/usr/bin/env python3
+"""Has Chromium point at the tiles in the built program's pictures, and checks what they say."""
+import json
+import os
+import re
+import shutil
+import subprocess
+import sys
+from urllib.parse import unquote
+
+# For each group of counted tiles, this prints the titles that a pointer finds at these offsets from
+# their middles. It scrolls to each tile, since only what's in the window can be pointed at.
+POINT = """
+const title = shape => shape.querySelector(":scope > title")?.textContent ?? title(shape.parentNode);
+const groups = [...document.querySelectorAll(".kept, .bitten, .patch")].map(group => {
+  const titles = [...group.querySelectorAll("rect")].flatMap(tile => {
+    tile.scrollIntoView({block: "center", inline: "center"});
+    return offsets.map(([x, y]) => {
+      const place = new DOMPoint(x, y).matrixTransform(tile.getScreenCTM());
+      return title(document.elementFromPoint(place.x, place.y));
+    });
+  });
+  return [...new Set(titles)];
+});
+document.documentElement.textContent = "groups=" + encodeURIComponent(JSON.stringify(groups));
+"""
+
+
+def point_at(rows, offsets):
+    table = "".join(f"{name},{before},{after}\n" for name, before, after in rows)
+    svg = subprocess.check_output([os.environ["PROGRAM"], "--tile", "1"], input=table, encoding="utf-8")
+    with open("page.html", "w", encoding="utf-8") as page:
+        page.write(f"<meta charset=utf-8><style>svg {{ width: 4000px }}</style>{svg}")
+        page.write(f"<script>const offsets = {json.dumps(offsets)}; {POINT}</script>")
+    flags = ["--headless", "--no-sandbox", "--user-data-dir=profile", "--dump-dom"]
+    printed = subprocess.run(
+        [CHROMIUM, *flags, "page.html"], capture_output=True, text=True, check=True, timeout=300
+    ).stdout
+    return json.loads(unquote(re.search(r"groups=([^<]*)", printed)[1]))
+
+
+CHROMIUM = shutil.which("chromium")
+if CHROMIUM is None:
+    with open(os.environ["SKIP_FILE"], "w") as reason:
+        reason.write("Chromium isn't installed")
+    sys.exit()
+
+THIRTEEN = [(f"P{i}", 20, 19) for i in range(1, 13)] + [("Rye", 100, 40)]
+rye_patch = point_at(THIRTEEN, [(0, 0)])[-1]
+assert rye_patch == ["Rye, in the goat: 60 tiles"], rye_patch
