@@ -2,6 +2,7 @@
 """Has Chromium point at the tiles in the built program's pictures, and checks what they say."""
 import json
 import os
+import random
 import re
 import shutil
 import subprocess
@@ -39,6 +40,23 @@ def point_at(rows, offsets):
     return json.loads(unquote(re.search(r"groups=([^<]*)", printed)[1]))
 
 
+def label(name, fate, count):
+    return [f"{name}, {fate}: {count:,} tile{'' if count == 1 else 's'}"] if count else []
+
+
+def check(rows):
+    """All over its face, a tile gives its own stall and count, whatever is painted on it."""
+    shadows, patches = [], []
+    for name, before, after in rows:
+        lost = max(before - after, 0)
+        shadows += [label(name, "left", before - lost), label(name, "bitten", lost)]
+        patches.append(label(name, "in the goat", lost))
+
+    face = [(x, y) for x in (-3.8, -2, 0, 2, 3.8) for y in (-3.8, -2, 0, 2, 3.8)]
+    for found, expected in zip(point_at(rows, face), shadows + patches, strict=True):
+        assert found == expected, (found, expected, rows)
+
+
 CHROMIUM = shutil.which("chromium")
 if CHROMIUM is None:
     with open(os.environ["SKIP_FILE"], "w") as reason:
@@ -48,3 +66,13 @@ if CHROMIUM is None:
 THIRTEEN = [(f"P{i}", 20, 19) for i in range(1, 13)] + [("Rye", 100, 40)]
 rye_patch = point_at(THIRTEEN, [(0, 0)])[-1]
 assert rye_patch == ["Rye, in the goat: 60 tiles"], rye_patch
+
+rng = random.Random(1)
+for amounts in [
+    [(1, 0)],  # The only tile has the eye.
+    [(0, 0)] * 12 + [(1, 0)],  # Its pupil is a mark.
+    [(450, 20), (5, 9)],  # The eye has a halo.
+    ([(2, 0)] + [(0, 0)] * 11) * 12,  # There are seams, and every kind of mark.
+    [(rng.randint(0, 20), rng.randint(0, 20)) for _ in range(40)],
+]:
+    check([(f"row {i}", before, after) for i, (before, after) in enumerate(amounts)])
