@@ -82,7 +82,7 @@ None.
   edges of the tiles beside it, but not the eye's, and the eye's halo is fainter if one is near.
   Tiles that meet only at a corner get none.
 - Only tooth marks, seams and the eye are painted over a counted tile, and at least a third of it
-  shows.
+  shows. Pointing at one of those, or at a mark, shows what the tile beneath it would.
 - A line of words that might not fit its sign or the border is given a length, and the viewer
   squeezes or stretches its letters to that.
 - A stack of accents is clipped short of the other lines, and its own line may be set a little

@@ -159,7 +159,8 @@ fn draw_goat(square: Mosaic, rows: [Row]) -> Html {
     """
 }
 
-// A group of tiles that a reader can count. Pointing at it shows the answer.
+// A group of tiles that a reader can count. Pointing at it shows the answer, so whatever is painted
+// over a tile has to let the pointer through.
 fn counted(kind: Literal, cells: [Cell], color: Color, row: Row, fate: Str) -> Html {
   label = "{lettering.isolate(row.name)}, {fate}"
   tiles: List<Html> = cells.map(cell => stones.tile(cell, color, 0.025))

@@ -99,7 +99,7 @@ pub fn draw(seams: [Seam], eye: Cell?) -> Html {
   if seams.is_empty() { return "" }
 
   outline = seams.map(seam => strip(seam, eye)).join("")
-  "<path class='seam' d='{outline}' fill='{palette.white}'/>"
+  "<path class='seam' d='{outline}' fill='{palette.white}' pointer-events='none'/>"
 }
 
 const half_grout = 0.7

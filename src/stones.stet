@@ -43,5 +43,5 @@ pub fn scratch(cells: [Cell], row: Size, color: Color) -> Html {
 
   mark = palette.mark(row) else return ""
   lines = cells.map(cell => "M{center(cell).x} {center(cell).y}{mark}").join("")
-  "<path class='mark' d='{lines}' fill='none' stroke='{color}' stroke-width='1.3' stroke-linecap='round'/>"
+  "<path class='mark' d='{lines}' fill='none' stroke='{color}' stroke-width='1.3' stroke-linecap='round' pointer-events='none'/>"
 }

@@ -31,7 +31,7 @@ pub fn eye(cell: Cell, row: Size, goat_tiles: Size, parted: [Seam]) -> Html {
   }
 
   """
-    <g class="eye" fill="{palette.white}">{halo}<circle cx="{x}" cy="{y}" r="3.7"/>{pupil}</g>
+    <g class="eye" fill="{palette.white}" pointer-events="none">{halo}<circle cx="{x}" cy="{y}" r="3.7"/>{pupil}</g>
     """
 }
 
@@ -49,7 +49,7 @@ pub fn tooth_marks(kept: [Cell], bitten: [Cell], color: Color) -> Html {
     }
   }
 
-  "<path class='teeth' d='{outline}' fill='{color}'/>"
+  "<path class='teeth' d='{outline}' fill='{color}' pointer-events='none'/>"
 }
 
 // A wandering lap of the clearing, left out where the goat now stands.
