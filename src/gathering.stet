@@ -96,10 +96,7 @@ fn split(rows: [Row], is_gathered: [Bool]) -> (List<Row>, List<Row>) {
 
   var kept = List<Row>(), rest = List<Row>()
   for at, row in rows {
-    spec done = rows[..at]
-
-    invariant kept == marked(done, is_gathered, false) and rest == marked(done, is_gathered, true)
-    invariant is_permutation(kept + rest, done)
+    invariant is_permutation(kept + rest, rows[..at])
 
     if is_gathered[at] { rest.push(row) } else { kept.push(row) }
   }

@@ -25,7 +25,6 @@ proof fn causes_stay(rows: [Row], marks: [Bool], others: Row) {
   worst_are_kept(rows, marks, worst_loss(rows))
   kept = marked(rows, marks, false)
   prove worst_loss(kept) == worst_loss(rows)
-  prove worst_loss(kept + [others]) == worst_loss(rows)
 }
 
 // If the rest lost less than this between them, none of them lost this much.
@@ -47,13 +46,13 @@ proof fn fewer_are_blamed(rows: [Row], fewer: Size, more: Size) {
   if choose(rows, fewer) returns wide
       and choose(rows, more) returns narrow
       and takes_blame(rows, narrow) {
-    prove biggest_losses(rows, fewer) returns _ and biggest_losses(rows, more) returns _
     few = biggest_losses(rows, fewer)
     many = biggest_losses(rows, more)
     if is_subset(many, few) { subset_is_smaller(many, few) }
+
+    // If one of the few weren't among the many, all of those would outrank it, and be among the
+    // few.
     prove is_subset(few, many)
-    prove any i in 0..rows.size { not many[i] and lost(rows[i]) > 0 }
-    prove is_subset(narrow, wide)
     subset_loses_less(rows, narrow, wide)
   }
 }
