@@ -28,7 +28,7 @@ None.
 15. No run replaces a file that holds anything but a picture.
 16. `--top` never changes the main causes or the total loss, and no patch is bigger than the biggest
     of theirs.
-17. `--top` raises N only if the gathered stall would lose something, and no less than my worst stall.
+17. `--top` never raises an N whose gathered stall loses nothing, or less than my worst stall.
 
 ## Other rules
 - Blank rows are skipped, and a blank name is refused. Blank rows such as `,,` don't count as the
