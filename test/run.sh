@@ -8,10 +8,12 @@ cat in.csv | "$PROGRAM" > printed.svg
 cmp saved.svg printed.svg
 grep -q 'Rye, in the goat: 12 tiles' saved.svg
 
-# However the table arrives, and whatever --out calls it, it isn't overwritten.
+# --out spares a file that isn't a picture, which here is in.csv.
 cp in.csv original.csv
 ln -s in.csv link.svg
 ln in.csv hard.svg
+printf 'Rye,40,25\n' > mar.csv
+mkfifo pipe
 refused() {
   code=0
   sh -c "$1" 2> err || code=$?
@@ -20,23 +22,23 @@ refused() {
   cmp in.csv original.csv
 }
 
-refused '"$PROGRAM" in.csv -o link.svg'
-refused '"$PROGRAM" in.csv -o hard.svg'
-refused '"$PROGRAM" -o in.csv < in.csv'
-refused '"$PROGRAM" - -o link.svg < in.csv'
-refused '"$PROGRAM" -o in.csv <> in.csv'
-refused '{ read -r header; "$PROGRAM" -o in.csv; } < in.csv'
-refused 'cat in.csv | "$PROGRAM" -o in.csv'
-refused 'tr a-z A-Z < in.csv | "$PROGRAM" -o link.svg'
-refused 'tr a-z A-Z < in.csv | "$PROGRAM" /dev/stdin -o in.csv'
-refused '"$PROGRAM" /dev/stdin -o in.csv < in.csv'
-mkfifo pipe
-refused 'tr a-z A-Z < in.csv > pipe & "$PROGRAM" pipe -o in.csv'
-
-# Nor is it by the picture of another table.
-printf 'Rye,40,25\n' > mar.csv
-refused '"$PROGRAM" -o in.csv mar.csv'
-refused '"$PROGRAM" /dev/stdin -o in.csv < mar.csv'
+# It doesn't matter what --out calls the file, which table is read, or how that table arrives.
+for out in in.csv link.svg hard.svg; do
+  for table in in.csv mar.csv; do
+    export out table
+    refused '"$PROGRAM" $table -o $out'
+    refused '"$PROGRAM" -o $out $table'
+    refused '"$PROGRAM" -o $out < $table'
+    refused '"$PROGRAM" -o $out <> $table'
+    refused '"$PROGRAM" - -o $out < $table'
+    refused '"$PROGRAM" /dev/stdin -o $out < $table'
+    refused '{ read -r header; "$PROGRAM" -o $out; } < $table'
+    refused 'cat $table | "$PROGRAM" -o $out'
+    refused 'tr a-z A-Z < $table | "$PROGRAM" -o $out'
+    refused 'tr a-z A-Z < $table | "$PROGRAM" /dev/stdin -o $out'
+    refused 'tr a-z A-Z < $table > pipe & "$PROGRAM" pipe -o $out'
+  done
+done
 
 # Bash passes a long here-string as a file of its own.
 awk 'BEGIN { for (i = 1; i <= 9000; i++) print "item " i ",10,7" }' > t.csv
