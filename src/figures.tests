@@ -104,7 +104,7 @@ test "a first row with any text in both amounts is read, or refused with advice"
   expect_no_header("Rye", each("", "n") + cell)
 }
 
-test "so is one with blanks, figures or no name" {
+test "a first row with the same blank or figure twice, or no name, is read or refused with advice" {
   expect_no_header("Rye", each("", "-", "-5", "нет", "12", "1,200.5"))
   expect_no_header("", "kg")
 }

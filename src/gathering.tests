@@ -43,7 +43,7 @@ test "the gathered stall's amounts have the same limit as any other's" {
 // The range is small, so that ties are common.
 type Few = Int where 0 <= it <= 4
 
-// A slow model, from the tickets' words and rule 3.
+// A slow model of README.md's "Gathering the small stalls".
 fn gathered_by_hand(rows: [Row], top: Size) -> List<Row> {
   var rest = rows.sorted_by(row => min(row.after - row.before, 0))
   rest.remove_range(0, min(top, rows.size))

@@ -227,7 +227,7 @@ test "each of the goat's tiles has its own shadow's tint and mark, and no other'
   expect_traceable(svg_of(rows.map(((before, after)) => "row,{before + 1},{after + 1}\n").join("")))
 }
 
-test "so it is through a dozen rounds of the tints" {
+test "the goat's tiles can be traced to their shadows through a dozen rounds of the tints" {
   expect_traceable(svg_of(List.filled_by(144, i => "row,{2 + i % 3},1\n").join("")))
 }
 
@@ -265,7 +265,7 @@ test "every tile is on the square, and the square is inside the picture" (pairs:
   expect_framed(svg_of(pairs.map(((before, after)) => "row,{before},{after}\n").join("")))
 }
 
-test "so it is for one tile, for a beast, and for a square whose border is scaled up" {
+test "every tile is in the frame, for one tile, a beast, or a border that's scaled up" {
   expect_framed(svg_of(each("a,1,0", "a,900,0\nb,1,0", "row,1,0\n".repeat(200))))
 }
 
@@ -327,7 +327,7 @@ test "Rye's 60 tiles and Baguette's 55 don't look like one patch, bigger than Mu
   expect biggest_patch(svg) == 70
 }
 
-test "nor do those of Products 10 and 22, beside the main cause's 73" {
+test "Products 10 and 22 don't look like one patch, bigger than the main cause's 73" {
   before = [
     100, 134, 161, 188, 195, 160, 181, 89, 160, 180, 141, 78, 202, 173, 229, 211, 80, 191, 117, 250,
     161, 224, 222, 141, 245, 153, 133, 49, 166, 106,
@@ -365,7 +365,7 @@ test "a seam runs wherever two rows of one tint meet, and nowhere else" (dozens:
   expect_parted(svg_of(rows.join("")))
 }
 
-test "so it is in a long table, and in a goat of one tint" {
+test "seams run just where they're needed in a long table, and in a goat of one tint" {
   expect_parted(svg_of(List.filled_by(144, i => "row,{2 + i % 3},1\n").join("")))
   expect_parted(svg_of("row,{each(1, 2, 30)},0\n{"level,1,1\n".repeat(11)}".repeat(9)))
 }

@@ -130,7 +130,7 @@ fn summed(entries: [Entry], wishes: [Wish]) -> Figures {
   })
 }
 
-// A slow model, from the ticket's words. It has no stalls for an export that's refused.
+// A slow model of README.md's "A till's export". It has no stalls for an export that's refused.
 fn summed_by_hand(entries: [Entry], wishes: [Wish]) -> List<Row> {
   if wishes.any(wish => not entries.any(entry => wish.is_met_by(entry))) { return [] }
 
