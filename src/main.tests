@@ -43,6 +43,18 @@ test "--header skips a row of years" with scenarios {
   })
 }
 
+test "--header skips a spreadsheet's first row, after its byte-order mark" with scenarios {
+  with_tool(() => {
+    scenarios.write_file(
+      "years.csv",
+      "\u{feff}item,2025,2026\r\n,,\r\n Rye ,\"1,200\",900\r\nBun,0,40\r\nTart,30,0\r\n",
+    )
+    expect run_command("years.csv --header --counts") == printed_counts(
+      "Rye,1,1200,900,300,1,1200,300\nBun,1,0,40,0,1,0,0\nTart,1,30,0,30,1,30,30\n"
+    )
+  })
+}
+
 test "headings that are the same need --header, and others don't" with scenarios {
   with_tool(() => {
     (options, header, key) =
@@ -244,6 +256,24 @@ test "a bad row that the filters let through is refused, with its line" with sce
   })
 }
 
+test "a row that's left out still needs all its cells, and its line is named" with scenarios {
+  with_tool(() => {
+    input = "item,baked,sold,note\nRye,30,20,\"rain,\nthen sun\"\n\nTotal,30,20\n"
+    expect run_command("{by_item} --skip item=Total --counts", input: input)
+      == refusal(1, "line 5: expected 4 cells, as in the header, but found 3")
+  })
+}
+
+test "a blank heading can name the stalls, and be filtered on" with scenarios {
+  with_tool(() => {
+    input = ",2025,2026\nTotally nuts,12,9\nRye,30,20\nTotal North,42,29\nRye,5,6\n"
+    expect run_command(
+      "--by '' --before 2025 --after 2026 --skip '=Total *' --counts",
+      input: input,
+    ) == printed_counts("Rye,2,35,26,9,1,35,9\nTotally nuts,1,12,9,3,1,12,3\n")
+  })
+}
+
 test "a misspelt filter is refused by name" with scenarios {
   with_tool(() => {
     input = "item,baked,sold\nRye,30,20\nBun,30,15\nTotal,60,35\n"
@@ -431,6 +461,20 @@ test "--counts lists a plain table's rows in order, and keeps those of one name 
   })
 }
 
+test "the counts have the worth that's chosen for a large table" with scenarios {
+  with_tool(() => {
+    expect run_command("- --counts", input: "Rye,9000,8899\nBun,6,8\n")
+      == printed_counts("Rye,1,9000,8899,101,2,4500,51\nBun,1,6,8,0,2,3,0\n")
+  })
+}
+
+test "a --tile that takes too many tiles is refused, even for just the counts" with scenarios {
+  with_tool(() => {
+    expect run_command("--tile 0.0001 --counts", input: "Rye,60,40\nBun,41,40\n")
+      == refusal(2, "--tile 0.0001 would take more than 1,000,000 tiles")
+  })
+}
+
 test "with --out, the counts are printed and the picture is saved" with scenarios {
   with_tool(() => {
     expect run_command("in.csv --counts -o new.svg")
@@ -519,6 +563,27 @@ test "--out spares a file that can't be read" with scenarios {
   })
 }
 
+test "a bad --out is reported before any fault in the table" with scenarios {
+  with_tool(() => {
+    scenarios.write_file("diary.txt", "Monday: rain.\n")
+    for fault in [concat(["Bun,-4,1\n"]), concat(["Cr", [u8(0xea)], "pe,3,2\n"])] {
+      expect run_command("-o diary.txt --counts", input: concat(["Rye,30,20\n", fault]))
+        == refusal(2, "--out would overwrite a file that isn't a picture")
+    }
+
+    expect read_file("diary.txt") == "Monday: rain.\n"
+  })
+}
+
+test "--out replaces a picture, even with one that has no goat" with scenarios {
+  with_tool(() => {
+    scenarios.write_file("old.svg", "{old_picture}\n")
+    expect run_command("-o old.svg --tile 10 --counts", input: "Rye,50,46\n")
+      == printed_counts("Rye,1,50,46,4,10,5,0\n")
+    expect read_file("old.svg") == run_command("--tile 10", input: "Rye,50,46\n").stdout
+  })
+}
+
 test "--out replaces an earlier picture, though it's longer than the table" with scenarios {
   with_tool(() => {
     expect run_command("in.csv -o old.svg") == CommandResult {}
@@ -528,6 +593,13 @@ test "--out replaces an earlier picture, though it's longer than the table" with
 }
 
 // ## Output that's lost
+
+test "a picture that can't be saved ends the run with 3, and no counts" with scenarios {
+  with_tool(() => {
+    expect run_command("-o missing/goat.svg --counts", input: "Rye,30,20\n")
+      == refusal(3, `couldn't write the picture: "missing/goat.svg": no such file or folder`)
+  })
+}
 
 test "whatever fails, the saved picture is the old one or the new one" with scenarios {
   with_tool(() => check_all_or_nothing("in.csv -o old.svg"))
