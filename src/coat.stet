@@ -25,11 +25,11 @@ pub fn patches(take cells: List<Cell>, sizes: [Size], whole: Int?) -> List<List<
   var front_whole: Int? = none, back_whole: Int? = none
   if whole is some(at) and at < half {
     front_whole = at
-    gather(edit cells, front_size)
+    join_front(edit cells, front_size)
   } else if whole is some(at) {
     back_whole = at - half
     cells.reverse()
-    gather(edit cells, cells.size - front_size)
+    join_front(edit cells, cells.size - front_size)
     cells.reverse()
   }
 
@@ -39,25 +39,25 @@ pub fn patches(take cells: List<Cell>, sizes: [Size], whole: Int?) -> List<List<
 
 // Reorders cells that are in one piece, so that the first `count` of them are too. If they aren't
 // already, their largest piece grows by the earliest cells that touch it.
-fn gather(edit cells: List<Cell>, count: Size) {
+fn join_front(edit cells: List<Cell>, count: Size) {
   claim is_permutation(cells, old cells)
 
   pieces = grid.pieces(cells[..count])
   if pieces.size <= 1 { return }
 
   largest = pieces.max_by(piece => piece.size) else panic("there are several")
-  var unreached = Map<Cell, Int>(), frontier = Heap<Int>(), gathered = Set<Cell>()
+  var unreached = Map<Cell, Int>(), frontier = Heap<Int>(), joined = Set<Cell>()
   for at, cell in cells { unreached[cell] = at }
   frontier.push(unreached.swap_remove(largest[0]) else panic("it's one of the cells"), is_earlier)
   for _ in 0..count {
     cell = cells[frontier.pop(is_earlier) else panic("the cells are in one piece")]
-    _ = gathered.add(cell)
+    _ = joined.add(cell)
     for neighbor in cell.neighbors() {
       if unreached.swap_remove(neighbor) is some(at) { frontier.push(at, is_earlier) }
     }
   }
 
-  cells.sort_by(cell => not gathered.has(cell))
+  cells.sort_by(cell => not joined.has(cell))
 }
 
 fn is_earlier(a: Int, b: Int) -> Bool { a < b }
@@ -67,7 +67,7 @@ data Sweep { across: F64, down: F64, wavelength: F64 }
 
 const directions = 12
 
-// Prefers the cut that leaves each side in one piece, and then the one with the shortest seam.
+// Prefers the cut that leaves each side in one piece, and then the shortest.
 fn best_sweep(cells: [Cell], front_size: Size) -> Sweep {
   sweeps = List.filled_by(directions, i => {
     angle = tau * (F64(i) + 0.3) / F64(directions)
@@ -91,9 +91,9 @@ fn depth(cell: Cell, sweep: Sweep) -> F64 {
   ahead + 0.13 * sweep.wavelength * (tau * aside / sweep.wavelength).sin()
 }
 
-// Returns the number of pieces, and the length of the seam.
+// Returns the number of pieces, and the length of the cut.
 fn flaws(front: [Cell], back: [Cell]) -> (Int, Int) {
   behind = Set.of(back)
-  seam = front.count(cell => cell.neighbors().any(neighbor => behind.has(neighbor)))
-  (grid.pieces(front).size + grid.pieces(back).size, seam)
+  cut_length = front.count(cell => cell.neighbors().any(neighbor => behind.has(neighbor)))
+  (grid.pieces(front).size + grid.pieces(back).size, cut_length)
 }

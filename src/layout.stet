@@ -1,19 +1,20 @@
 // Sets the stalls out in four bands around a clearing, in as small a square as it can find.
 import ./grid { Area }
 
-// From top to bottom, a stall is a sign, an awning, its shadow, and room for a fringe.
-pub data Stall { sign: Area, awning: Area, shadow: Area, fringe: Area }
+// Where a stall's parts go. From top to bottom, they're a sign, an awning, its shadow, and room for
+// a fringe.
+pub data StallAreas { sign: Area, awning: Area, shadow: Area, fringe: Area }
 
-// The square runs from 0 to `side` both ways, and has a stall for each shadow, in the same order.
-pub data Layout { side: Int, clearing: Area, stalls: List<Stall> }
+// The square runs from 0 to `side` both ways, and has the areas for each shadow, in the same order.
+pub data Layout { side: Int, clearing: Area, stall_areas: List<StallAreas> }
 
 // `shadows` has the number of tiles in each shadow, and `clearing` is the side of the open middle.
 pub fn Layout.new(shadows: [Size], clearing: Size) -> Layout {
-  claim result.stalls.size == shadows.size
+  claim result.stall_areas.size == shadows.size
 
   style = Style.suiting(shadows)
   largest_first =
-    List.filled_by(shadows.size, row => (row, shadows[row])).sorted_by(((_, tiles)) => -tiles)
+    List.filled_by(shadows.size, at => (at, shadows[at])).sorted_by(((_, tiles)) => -tiles)
   var depth = style.narrowest
   loop {
     side = clearing + 2 * depth
@@ -24,14 +25,14 @@ pub fn Layout.new(shadows: [Size], clearing: Size) -> Layout {
       Band { area: Area { x: side - depth, y: depth, width: depth, height: clearing } },
     ]
 
-    if largest_first.all(((row, tiles)) => find_room(edit bands, row, tiles, style)) {
+    if largest_first.all(((at, tiles)) => find_room(edit bands, at, tiles, style)) {
       placed = Map.of_pairs(bands.flat_map(band => band.spread_out(style)))
-      stalls =
-        List.filled_by(shadows.size, row => placed.get(row) else panic("every row found room"))
+      stall_areas =
+        List.filled_by(shadows.size, at => placed.get(at) else panic("every stall found room"))
       return Layout {
         side,
         clearing: Area { x: depth, y: depth, width: clearing, height: clearing },
-        stalls,
+        stall_areas,
       }
     }
 
@@ -45,7 +46,7 @@ data Style { sign: Int, narrowest: Int, margin: Int, fringe: Int }
 // Shadows are a multiple of this wide, which makes them easier to count.
 const width_step = 5
 
-// Signs grow with the picture, so as to stay legible, unless it's large for having many rows.
+// Signs grow with the picture, so as to stay legible, unless it's large for having many stalls.
 fn Style.suiting(shadows: [Size]) -> Style {
   tiles_per_dozen = shadows.sum() * 12 / max(shadows.size, 12)
   sign = 3 + tiles_per_dozen.isqrt() / 20
@@ -57,14 +58,14 @@ fn Style.suiting(shadows: [Size]) -> Style {
   }
 }
 
-// The ground that a row's stall takes up, with its margin.
-data Plot { row: Int, width: Int, height: Int, awning: Int, shadow: Int }
+// The ground that a stall takes up, with its margin.
+data Plot { stall_index: Int, width: Int, height: Int, awning: Int, shadow: Int }
 
-fn Style.plot(self, row: Int, tiles: Size, columns: Int) -> Plot {
+fn Style.plot(self, stall_index: Int, tiles: Size, columns: Int) -> Plot {
   awning = @sign / 2 + 2 + columns / 15
   shadow = tiles.ceil_div(columns)
   Plot {
-    row,
+    stall_index,
     width: columns + 2 * @margin,
     height: @sign + awning + shadow + @fringe + @margin,
     awning,
@@ -77,20 +78,20 @@ const ample_lines = 18
 // A shadow is about twice as wide as it's deep, but gives a little to fit the area. A large one may
 // stretch for as long as it keeps ample lines, or it would leave the other three sides deep and
 // bare.
-fn Style.plot_within(self, row: Int, tiles: Size, area: Area) -> Plot? {
+fn Style.plot_within(self, stall_index: Int, tiles: Size, area: Area) -> Plot? {
   natural = max((tiles * 9 / 5).isqrt().round_up(width_step), @narrowest)
   stretched = max(natural * 3 / 2, tiles / ample_lines)
   widest = min(area.width - 2 * @margin, stretched) / width_step * width_step
   if widest < max(natural * 2 / 3, @narrowest) { return none }
   for columns in min(natural, widest)..=widest by width_step {
-    plot = @plot(row, tiles, columns)
+    plot = @plot(stall_index, tiles, columns)
     if plot.height <= area.height { return plot }
   }
 
   none
 }
 
-fn Style.stall(self, plot: Plot, left: Int, top: Int) -> Stall {
+fn Style.stall_areas(self, plot: Plot, left: Int, top: Int) -> StallAreas {
   sign = Area {
     x: left + @margin,
     y: top + @margin / 2,
@@ -100,7 +101,7 @@ fn Style.stall(self, plot: Plot, left: Int, top: Int) -> Stall {
 
   awning = Area { ..sign, y: sign.bottom(), height: plot.awning }
   shadow = Area { ..sign, y: awning.bottom(), height: plot.shadow }
-  Stall { sign, awning, shadow, fringe: Area { ..sign, y: shadow.bottom(), height: @fringe } }
+  StallAreas { sign, awning, shadow, fringe: Area { ..sign, y: shadow.bottom(), height: @fringe } }
 }
 
 // A band is filled with lanes of plots, one below another. Only the last lane is still open.
@@ -108,25 +109,26 @@ data Band { area: Area, lanes: List<Lane> = [], depth_used: Int = 0, ground_used
 data Lane { plots: List<Plot> = [], width: Int = 0, height: Int = 0 }
 
 // Tries the emptiest band first, so that the stalls surround the clearing.
-fn find_room(edit bands: [Band], row: Int, tiles: Size, style: Style) -> Bool {
+fn find_room(edit bands: [Band], stall_index: Int, tiles: Size, style: Style) -> Bool {
   order = List.filled_by(bands.size, i => i).sorted_by(i => bands[i].fullness())
-  order.any(i => bands[i].add(row, tiles, style))
+  order.any(i => bands[i].add(stall_index, tiles, style))
 }
 
 fn Band.fullness(self) -> F64 { F64(@ground_used) / F64(@area.width * @area.height) }
 
 // Returns false if there's no room.
-fn Band.add(edit self, row: Int, tiles: Size, style: Style) -> Bool {
+fn Band.add(edit self, stall_index: Int, tiles: Size, style: Style) -> Bool {
   depth_left = @area.height - @depth_used
   if @lanes.last() is some(lane) {
     beside = Area { ..@area, width: @area.width - lane.width, height: lane.height + depth_left }
-    if style.plot_within(row, tiles, beside) is some(plot) {
+    if style.plot_within(stall_index, tiles, beside) is some(plot) {
       @extend_lane(plot)
       return true
     }
   }
 
-  plot = style.plot_within(row, tiles, Area { ..@area, height: depth_left }) else return false
+  plot =
+    style.plot_within(stall_index, tiles, Area { ..@area, height: depth_left }) else return false
   @lanes.push(Lane {})
   @extend_lane(plot)
   true
@@ -142,21 +144,21 @@ fn Band.extend_lane(edit self, plot: Plot) {
 }
 
 // Shares the spare ground evenly between the lanes, and between the plots in each.
-fn Band.spread_out(self, style: Style) -> List<(Int, Stall)> {
-  var stalls = List<(Int, Stall)>(), top = @area.y
+fn Band.spread_out(self, style: Style) -> List<(Int, StallAreas)> {
+  var placed = List<(Int, StallAreas)>(), top = @area.y
   for i, lane in @lanes {
     y = top + spare_before(i, @lanes.size, @area.height - @depth_used)
     var left = @area.x
-    for j, plot in lane.plots.sorted_by(each => each.row) {
+    for j, plot in lane.plots.sorted_by(each => each.stall_index) {
       x = left + spare_before(j, lane.plots.size, @area.width - lane.width)
-      stalls.push((plot.row, style.stall(plot, x, y)))
+      placed.push((plot.stall_index, style.stall_areas(plot, x, y)))
       left += plot.width
     }
 
     top += lane.height
   }
 
-  stalls
+  placed
 }
 
 fn spare_before(index: Int, count: Int, spare: Int) -> Int { spare * (2 * index + 1) / (2 * count) }

@@ -6,12 +6,12 @@ fn expect_sound(shadows: [Size], clearing: Size) {
   layout = Layout(shadows, clearing)
   expect 2 * layout.clearing.x + clearing == layout.side
   var taken: List<Area> = [layout.clearing]
-  for row, stall in layout.stalls {
-    expect stall.shadow
-      == Area { ..stall.awning, y: stall.awning.bottom(), height: stall.shadow.height }
-    expect stall.shadow.width * stall.shadow.height >= shadows[row]
+  for at, areas in layout.stall_areas {
+    expect areas.shadow
+      == Area { ..areas.awning, y: areas.awning.bottom(), height: areas.shadow.height }
+    expect areas.shadow.width * areas.shadow.height >= shadows[at]
 
-    whole = Area { ..stall.sign, height: stall.fringe.bottom() - stall.sign.y }
+    whole = Area { ..areas.sign, height: areas.fringe.bottom() - areas.sign.y }
     expect whole.x >= 0 and whole.y >= 0 and max(whole.right(), whole.bottom()) <= layout.side
     expect not taken.any(other => overlap(whole, other))
     taken.push(whole)
@@ -32,7 +32,7 @@ test "one huge stall, or hundreds of small ones, find room" {
 
 test "four like stalls take a side each" {
   layout = Layout([200, 200, 200, 200], 35)
-  [top, bottom, left, right] = layout.stalls else panic("there are four")
+  [top, bottom, left, right] = layout.stall_areas else panic("there are four")
   expect top.fringe.bottom() <= layout.clearing.y and bottom.sign.y >= layout.clearing.bottom()
   expect left.sign.right() <= layout.clearing.x and right.sign.x >= layout.clearing.right()
 }

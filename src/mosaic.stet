@@ -3,7 +3,7 @@ import ./coat
 import ./figures { Row }
 import ./goat { Goat }
 import ./grid { Area, Cell }
-import ./layout { Layout, Stall }
+import ./layout { Layout, StallAreas }
 import ./pose { Age }
 import ./rounding { Worth, counts_out, is_nearest }
 import ./shadow { Shadow }
@@ -11,7 +11,7 @@ import ./tally { lost }
 
 // One row's share of the picture. `patch` is where its bitten tiles went.
 pub data Lot {
-  stall: Stall,
+  areas: StallAreas,
   kept: List<Cell>,
   bitten: List<Cell>,
   patch: List<Cell>,
@@ -76,9 +76,9 @@ pub fn Mosaic.new(rows: [Row], worth: Worth) -> Mosaic {
 
   var lots = List<Lot>()
   for at, row in rows {
-    stall = plan.stalls[at]
-    Shadow { kept, bitten } = Shadow(counts[at], stall.shadow, seed: at)
-    lots.push(Lot { stall, kept, bitten, patch: patches[at], has_fringe: row.grew() })
+    areas = plan.stall_areas[at]
+    Shadow { kept, bitten } = Shadow(counts[at], areas.shadow, seed: at)
+    lots.push(Lot { areas, kept, bitten, patch: patches[at], has_fringe: row.grew() })
   }
 
   // The patches hold what was bitten, so what's known of the bites' total is true of the goat.
@@ -146,13 +146,13 @@ fn fault_in(lots: [Lot], side: Int) -> Str? {
       if not taken.add(cell) { return "two tiles share a cell" }
     }
 
-    if not (lot.kept + lot.bitten).all(cell => lot.stall.shadow.has(cell)) {
+    if not (lot.kept + lot.bitten).all(cell => lot.areas.shadow.has(cell)) {
       return "a tile has strayed from its shadow"
     }
   }
 
   for lot in lots {
-    for area in [lot.stall.sign, lot.stall.awning, lot.stall.fringe] {
+    for area in [lot.areas.sign, lot.areas.awning, lot.areas.fringe] {
       if area.cells().any(cell => taken.has(cell)) { return "a stall covers a tile" }
     }
   }

@@ -7,7 +7,7 @@ fn goat_of(mosaic: Mosaic) -> Area { grid.bounds(mosaic.lots.flat_map(lot => lot
 test "a good month gets a tiny kid, and a terrible one a beast, in the same square" {
   good = mosaic_of("a,500,490\nb,300,295")
   terrible = mosaic_of("a,500,240\nb,300,200")
-  expect good.lots.map(lot => lot.stall) == terrible.lots.map(lot => lot.stall)
+  expect good.lots.map(lot => lot.areas) == terrible.lots.map(lot => lot.areas)
   expect 4 * goat_of(good).height < good.clearing.height
   expect goat_of(terrible).height == terrible.clearing.height - 2
 }
@@ -49,7 +49,7 @@ fn corner(area: Area) -> Cell { Cell { x: area.right() - 1, y: area.bottom() - 1
 
 test "a tile that's out of place is noticed" {
   Mosaic { side, lots, clearing, .. } = mosaic_of("a,30,20\nb,5,9")
-  other = lots[1].stall
+  other = lots[1].areas
   (cell, fault) = each(
     (Cell { x: side, y: 0 }, "a tile is outside the square"),
     (Cell { x: 0, y: -1 }, "a tile is outside the square"),

@@ -26,9 +26,9 @@ const tints = [
   "#727a88",  // slate
 ]
 
-// A row's tint goes by its place in the table, so that it's the same from month to month.
-pub fn tint(row: Size) -> Color { hex(tints[tint_number(row)]) }
-pub fn tint_number(row: Size) -> Size { row % tints.size }
+// A stall's tint goes by its index, so that it's the same from month to month.
+pub fn tint(stall_index: Size) -> Color { hex(tints[tint_number(stall_index)]) }
+pub fn tint_number(stall_index: Size) -> Size { stall_index % tints.size }
 
 // Once the tints have run out, each further round of them has a mark scratched on its tiles. These
 // are path commands that start at a tile's middle.
@@ -65,8 +65,8 @@ const window = [
 const frames = 255
 const crossbars = 16
 
-pub fn mark(row: Size) -> Text? {
-  round = row / tints.size % (1 + marks.size + frames * crossbars)
+pub fn mark(stall_index: Size) -> Text? {
+  round = stall_index / tints.size % (1 + marks.size + frames * crossbars)
   if round == 0 { return none }
   if round <= marks.size { return marks[round - 1] }
 
@@ -97,8 +97,8 @@ fn hex(code: Str) -> Color {
   colors.parse(code) else panic("the palette's colors are valid")
 }
 
-// So many rows make a picture of hundreds of megabytes.
-test "no two of 49,080 rows look alike" {
-  looks = List.filled_by(49_080, row => "{tint(row)} {mark(row) else "plain"}")
+// So many stalls make a picture of hundreds of megabytes.
+test "no two of 49,080 stalls look alike" {
+  looks = List.filled_by(49_080, at => "{tint(at)} {mark(at) else "plain"}")
   expect Set.of(looks).size == looks.size
 }

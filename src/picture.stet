@@ -40,7 +40,7 @@ pub fn draw(figures: Figures, worth: Worth, title: Str = usual_title) -> Text {
 
   // The viewer's font may carry a name far beyond its sign, so the signs go under all the tiles.
   signs: List<Html> =
-    List.filled_by(square.lots.size, at => draw_sign(square.lots[at].stall.sign, figures.rows[at]))
+    List.filled_by(square.lots.size, at => draw_sign(square.lots[at].areas.sign, figures.rows[at]))
   stalls: List<Html> =
     List.filled_by(square.lots.size, at => draw_stall(square.lots[at], figures.rows[at], at))
   svg: Html = """
@@ -85,7 +85,7 @@ fn draw_inscriptions(
 fn draw_stall(lot: Lot, row: Row, at: Size) -> Html {
   tint = palette.tint(at)
   fringe: Html = if lot.has_fringe {
-    awning.fringe(lot.stall.shadow, lot.kept, lot.stall.fringe.height)
+    awning.fringe(lot.areas.shadow, lot.kept, lot.areas.fringe.height)
   } else {
     ""
   }
@@ -93,7 +93,7 @@ fn draw_stall(lot: Lot, row: Row, at: Size) -> Html {
   """
     <g class="stall">
     {tooltip(row)}
-    {awning.draw(lot.stall.awning, tint, lot.has_fringe)}
+    {awning.draw(lot.areas.awning, tint, lot.has_fringe)}
     {fringe}
     {stones.bed(lot.kept + lot.bitten, palette.mix(tint, palette.white, 0.55), 0.5)}
     {counted("kept", lot.kept, tint, row, "left")}
@@ -143,8 +143,9 @@ fn draw_goat(square: Mosaic, rows: [Row]) -> Html {
   body = square.lots.flat_map(lot => lot.patch)
   parted = seams.between(square.lots.map(lot => lot.patch))
   eye: Html = if square.eye is some(cell) {
-    row = square.lots.find_where(lot => lot.patch.has(cell)) else panic("the eye is on a tile")
-    traces.eye(cell, row, body.size, parted)
+    stall_index =
+      square.lots.find_where(lot => lot.patch.has(cell)) else panic("the eye is on a tile")
+    traces.eye(cell, stall_index, body.size, parted)
   } else {
     ""
   }

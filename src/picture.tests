@@ -210,12 +210,12 @@ fn is_pale_of(pale: Color, tint: Color) -> Bool {
 fn expect_traceable(svg: Str) {
   kept = looks(svg, "kept")
   bitten = looks(svg, "bitten")
-  for row, patch in looks(svg, "patch") {
-    own = kept[row][0]
-    expect (kept[row] + patch).all(tile => tile.matches(own))
-    expect bitten[row].all(tile => tile.mark == own.mark and is_pale_of(tile.color, own.color))
+  for at, patch in looks(svg, "patch") {
+    own = kept[at][0]
+    expect (kept[at] + patch).all(tile => tile.matches(own))
+    expect bitten[at].all(tile => tile.mark == own.mark and is_pale_of(tile.color, own.color))
     for other, shadow in kept {
-      if other != row { expect not patch.any(tile => tile.matches(shadow[0])) }
+      if other != at { expect not patch.any(tile => tile.matches(shadow[0])) }
     }
   }
 }
@@ -343,14 +343,14 @@ test "Products 10 and 22 don't look like one patch, bigger than the main cause's
 // It goes by the colors that were drawn, and knows nothing of how tints are given out.
 fn expect_parted(svg: Str) {
   var tiles = Map<(Int, Int), (Int, Color)>(), needed = List<(Int, Int)>()
-  for row, patch in groups(svg, "patch") {
-    for tile in patch { tiles[(tile.x, tile.y)] = (row, tile.color) }
+  for owner, patch in groups(svg, "patch") {
+    for tile in patch { tiles[(tile.x, tile.y)] = (owner, tile.color) }
   }
 
-  for (x, y), (row, color) in tiles {
+  for (x, y), (owner, color) in tiles {
     for (dx, dy) in [(5, 0), (0, 5)] {
-      (other_row, other_color) = tiles.get((x + 2 * dx, y + 2 * dy)) else continue
-      if other_row != row and is_same_tint(color, other_color) { needed.push((x + dx, y + dy)) }
+      (other_owner, other_color) = tiles.get((x + 2 * dx, y + 2 * dy)) else continue
+      if other_owner != owner and is_same_tint(color, other_color) { needed.push((x + dx, y + dy)) }
     }
   }
 

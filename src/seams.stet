@@ -7,9 +7,9 @@ import ./stones { pitch }
 // The side that two cells share. The second is to the right of the first, or below it.
 pub data Seam { first: Cell, second: Cell }
 
-// There's a patch for each row, in the table's order.
+// There's a patch for each stall, in order.
 pub fn between(patches: [List<Cell>]) -> List<Seam> {
-  // Tiles of different rows that meet side to side differ in tint, or have a seam.
+  // Tiles of different stalls that meet side to side differ in tint, or have a seam.
   claim if are_apart(patches) {
     every i in 0..patches.size {
       every j in 0..patches.size {
@@ -44,16 +44,16 @@ pub fn between(patches: [List<Cell>]) -> List<Seam> {
   found
 }
 
-// The row whose patch has each cell.
+// The index of the stall whose patch has each cell.
 fn owners_of(patches: [List<Cell>]) -> Map<Cell, Size> {
-  claim every cell, row in result { row < patches.size and patches[row].has(cell) }
+  claim every cell, owner in result { owner < patches.size and patches[owner].has(cell) }
   claim every patch in patches {
     every cell in patch { result.has(cell) }
   }
 
   var owners = Map<Cell, Size>()
-  for row, patch in patches {
-    for cell in patch { owners[cell] = row }
+  for owner, patch in patches {
+    for cell in patch { owners[cell] = owner }
   }
 
   owners
@@ -66,12 +66,12 @@ fn sides_of(first: Cell) -> [Seam; 2] {
   ]
 }
 
-// Whether it lies between two rows of one tint.
+// Whether it lies between two stalls of one tint.
 fn parts(seam: Seam, owners: Map<Cell, Size>) -> Bool {
-  owners.get(seam.first) is some(row)
+  owners.get(seam.first) is some(owner)
     and owners.get(seam.second) is some(other)
-    and row != other
-    and palette.tint_number(row) == palette.tint_number(other)
+    and owner != other
+    and palette.tint_number(owner) == palette.tint_number(other)
 }
 
 spec fn is_needed(seam: Seam, patches: [List<Cell>]) -> Bool {
@@ -85,7 +85,7 @@ spec fn share_side(first: Cell, second: Cell) -> Bool {
   first.x <= second.x and first.y <= second.y and second.x + second.y == first.x + first.y + 1
 }
 
-spec fn share_tint(row: Int, other: Int) -> Bool { (row - other) % 12 == 0 }
+spec fn share_tint(owner: Int, other: Int) -> Bool { (owner - other) % 12 == 0 }
 
 spec fn are_apart(patches: [List<Cell>]) -> Bool {
   every i in 0..patches.size {

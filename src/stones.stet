@@ -37,11 +37,11 @@ pub fn slab(area: Area, color: Color) -> Html {
   "<rect x='{area.x * pitch}' y='{area.y * pitch}' width='{width}' height='{height}' fill='{color}'/>"
 }
 
-// Scratches the row's mark, if it has one, on each of these tiles.
-pub fn scratch(cells: [Cell], row: Size, color: Color) -> Html {
+// Scratches the stall's mark, if it has one, on each of these tiles.
+pub fn scratch(cells: [Cell], stall_index: Size, color: Color) -> Html {
   if cells.is_empty() { return "" }
 
-  mark = palette.mark(row) else return ""
+  mark = palette.mark(stall_index) else return ""
   lines = cells.map(cell => "M{center(cell).x} {center(cell).y}{mark}").join("")
   "<path class='mark' d='{lines}' fill='none' stroke='{color}' stroke-width='1.3' stroke-linecap='round' pointer-events='none'/>"
 }

@@ -7,9 +7,9 @@ import ./palette
 import ./seams { Seam }
 import ./stones { pitch }
 
-// A goat's pupil is a level bar, or else the mark that the eye would hide, on a tile of this row. A
+// A goat's pupil is a level bar, or else the mark that the eye would hide, on this stall's tile. A
 // beast's eye has a halo, through which the tiles can be counted, and which spares the eye's own.
-pub fn eye(cell: Cell, row: Size, goat_tiles: Size, parted: [Seam]) -> Html {
+pub fn eye(cell: Cell, stall_index: Size, goat_tiles: Size, parted: [Seam]) -> Html {
   Cell { x, y } = stones.center(cell)
   radius = if goat_tiles < 400 { 0 } else { goat_tiles.isqrt() / 3 }
   disk = "M{x - radius} {y}a1 1 0 0 0 {2 * radius} 0a1 1 0 0 0 {-2 * radius} 0"
@@ -24,10 +24,10 @@ pub fn eye(cell: Cell, row: Size, goat_tiles: Size, parted: [Seam]) -> Html {
   }
 
   thickness = if radius > 0 { 4.6 } else { 3.0 }
-  pupil: Html = if palette.mark(row) is none {
+  pupil: Html = if palette.mark(stall_index) is none {
     "<path d='M{x} {y}m-0.7 0h2' stroke='{palette.ink}' stroke-width='{thickness}' stroke-linecap='round'/>"
   } else {
-    stones.scratch([cell], row, palette.ink)
+    stones.scratch([cell], stall_index, palette.ink)
   }
 
   """
