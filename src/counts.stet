@@ -1,35 +1,35 @@
 // The picture's figures and tile counts, as CSV.
 import ./amount { Amount }
-import ./figures { Row }
+import ./figures { Stall }
 import ./mosaic { Mosaic }
 import ./rounding { Worth }
 import ./tally { Count }
 
 // Writes a header, and then a line for each stall.
-pub fn write(rows: [Row], worth: Worth) -> Text {
-  // Every row is listed once, in order, with the tiles that its picture has.
-  claim line.calls.size == rows.size
-  claim before line(row, listed_worth, _) {
-    rows.get(line.calls.size) == row and listed_worth == worth
+pub fn write(stalls: [Stall], worth: Worth) -> Text {
+  // Every stall is listed once, in order, with the tiles that its picture has.
+  claim line.calls.size == stalls.size
+  claim before line(stall, listed_worth, _) {
+    stalls.get(line.calls.size) == stall and listed_worth == worth
   }
 
   claim before line(_, _, count) {
-    if Mosaic.new(rows, worth) returns square {
+    if Mosaic.new(stalls, worth) returns square {
       square.lots.get(line.calls.size) is some(lot)
         and count.shadow() == lot.kept.size + lot.bitten.size
         and count.bitten == lot.patch.size
     }
   }
 
-  tiles = tally.count_tiles(rows, worth)
+  tiles = tally.count_tiles(stalls, worth)
   var text = "name,rows,before,after,lost,tile,shadow,bitten\n"
-  for at, row in rows { text.add(line(row, worth, tiles[at])) }
+  for at, stall in stalls { text.add(line(stall, worth, tiles[at])) }
   text
 }
 
-fn line(row: Row, worth: Worth, tiles: Count) -> Text {
-  amounts = "{plain(row.before)},{plain(row.after)},{plain(row.loss())},{plain(worth)}"
-  "{cell(row.name)},{row.sources},{amounts},{tiles.shadow()},{tiles.bitten}\n"
+fn line(stall: Stall, worth: Worth, tiles: Count) -> Text {
+  amounts = "{plain(stall.before)},{plain(stall.after)},{plain(stall.loss())},{plain(worth)}"
+  "{cell(stall.name)},{stall.row_count},{amounts},{tiles.shadow()},{tiles.bitten}\n"
 }
 
 fn plain(figure: Amount) -> Text { amount.show(figure).replace(",", "") }

@@ -3,17 +3,20 @@ import csv
 import unicode
 import ./amount { Amount }
 
-// One stall's figures. `sources` is how many of the table's rows were summed to make it.
-pub data Row { name: Text, before: Amount, after: Amount, sources: Size = 1 }
+// What one row of the table says.
+pub data Row { name: Text, before: Amount, after: Amount }
 
-pub fn Row.loss(self) -> Amount {
+// What's drawn as one awning and its shadow: the sum of `row_count` of the table's rows.
+pub data Stall { name: Text, before: Amount, after: Amount, row_count: Size = 1 }
+
+pub fn Stall.loss(self) -> Amount {
   if @after < @before { @before - @after } else { 0 }
 }
 
-pub fn Row.grew(self) -> Bool { @after > @before }
+pub fn Stall.grew(self) -> Bool { @after > @before }
 
 pub data Figures {
-  rows: List<Row>,
+  stalls: List<Stall>,
   headings: (Text, Text) = ("before", "after"),  // Those of the two columns of amounts.
   export_rows: Size? = none,  // How many rows the export had, whether or not they counted.
 }
@@ -26,20 +29,20 @@ pub fn parse(text: Str, has_header: Bool = false) -> Figures {
   claim if csv.rows(text, ',') fails _ { fails }
 
   claim if succeeds and csv.rows(text, ',') returns written {
-    are_rows_of(result.rows, written.filter(cells => is_filled(cells)), has_header)
+    are_stalls_of(result.stalls, written.filter(cells => is_filled(cells)), has_header)
   }
 
   // A first row that says the same for both amounts is never dropped unasked.
   claim if succeeds and not has_header and csv.rows(text, ',') returns written {
     lines = written.filter(cells => is_filled(cells))
-    if trimmed(lines[0][1]) == trimmed(lines[0][2]) { result.rows.size == lines.size }
+    if trimmed(lines[0][1]) == trimmed(lines[0][2]) { result.stalls.size == lines.size }
   }
 
   claim if succeeds {
-    result.rows.size > 0 and result.rows.sum(row => row.before) <= amount.largest
+    result.stalls.size > 0 and result.stalls.sum(stall => stall.before) <= amount.largest
   }
 
-  var reader = csv.reader(text, ','), figures = Figures { rows: [] }
+  var reader = csv.reader(text, ','), figures = Figures { stalls: [] }
   var is_first = true, total: Amount = 0
   spec max_cells = reader.max_cells
   spec var seen: [List<Text>] = []
@@ -55,8 +58,8 @@ pub fn parse(text: Str, has_header: Bool = false) -> Figures {
     }
 
     invariant is_first == (filled.size == 0)
-    invariant total == figures.rows.sum(row => row.before)
-    invariant are_rows_of(figures.rows, filled, has_header)
+    invariant total == figures.stalls.sum(stall => stall.before)
+    invariant are_stalls_of(figures.stalls, filled, has_header)
 
     line = reader.line
     cells = reader.row
@@ -75,13 +78,13 @@ pub fn parse(text: Str, has_header: Bool = false) -> Figures {
       if is_first and is_repeated { check_not_heading(unicode.trim(before), line) }
       row = parse_row(name, before, after, line)
       total = add_first_amount(total, row, line)
-      figures.rows.push(row)
+      figures.stalls.push(Stall { name: row.name, before: row.before, after: row.after })
     }
 
     is_first = false
   }
 
-  if figures.rows.is_empty() {
+  if figures.stalls.is_empty() {
     fail Unreadable { message: "the table has no rows of figures" }
   }
 
@@ -108,17 +111,18 @@ pub fn add_first_amount(total: Amount, row: Row, line: Int) -> Amount {
     else fail refusal(line, "the first amounts add up to more than 10^18")
 }
 
-// Whether each line but a header has become a row, in order, and nothing else has.
-spec fn are_rows_of(rows: [Row], lines: [List<Text>], has_header: Bool) -> Bool {
+// Whether each row but a header has become a stall, in order, and nothing else has.
+spec fn are_stalls_of(stalls: [Stall], lines: [List<Text>], has_header: Bool) -> Bool {
   skipped = if lines.size > 0 and (has_header or has_headings(lines[0])) { 1 } else { 0 }
-  rows.size == lines.size - skipped and every i, row in rows { is_row_of(row, lines[i + skipped]) }
+  stalls.size == lines.size - skipped
+    and every i, stall in stalls { is_stall_of(stall, lines[i + skipped]) }
 }
 
-spec fn is_row_of(row: Row, cells: [Text]) -> Bool {
+spec fn is_stall_of(stall: Stall, cells: [Text]) -> Bool {
   cells.size == 3
-    and row.name == trimmed(cells[0])
-    and amount.spells(trimmed(cells[1]), row.before)
-    and amount.spells(trimmed(cells[2]), row.after)
+    and stall.name == trimmed(cells[0])
+    and amount.spells(trimmed(cells[1]), stall.before)
+    and amount.spells(trimmed(cells[2]), stall.after)
 }
 
 spec fn has_headings(cells: [Text]) -> Bool {

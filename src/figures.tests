@@ -1,5 +1,5 @@
-fn row(name: Str, before: Int, after: Int) -> Row {
-  Row { name, before: amount.one * before, after: amount.one * after }
+fn stall(name: Str, before: Int, after: Int) -> Stall {
+  Stall { name, before: amount.one * before, after: amount.one * after }
 }
 
 fn complaint(text: Str) -> Text {
@@ -10,21 +10,21 @@ fn complaint(text: Str) -> Text {
 test "a spreadsheet's export is read, with its headings" {
   figures =
     parse("\u{feff}loaf,baked,sold\r\n\"Rye, dark\", 12 ,9\r\n,,\r\n\r\nBun,\"1,200\",0\r\n")
-  expect figures.rows == [row("Rye, dark", 12, 9), row("Bun", 1200, 0)]
+  expect figures.stalls == [stall("Rye, dark", 12, 9), stall("Bun", 1200, 0)]
   expect figures.headings == ("baked", "sold")
 }
 
 test "a first row of figures isn't taken for a header, unless it's said to be one" {
   text = "item,2025,2026\nRye,3,4"
-  expect parse(text) == Figures { rows: [row("item", 2025, 2026), row("Rye", 3, 4)] }
+  expect parse(text) == Figures { stalls: [stall("item", 2025, 2026), stall("Rye", 3, 4)] }
   expect parse(text, has_header: true)
-    == Figures { rows: [row("Rye", 3, 4)], headings: ("2025", "2026") }
+    == Figures { stalls: [stall("Rye", 3, 4)], headings: ("2025", "2026") }
 }
 
-test "a row that grew has lost nothing" {
-  expect (row("a", 5, 3).loss(), row("a", 5, 3).grew()) == (2 * amount.one, false)
-  expect (row("a", 5, 5).loss(), row("a", 5, 5).grew()) == (0, false)
-  expect (row("a", 5, 8).loss(), row("a", 5, 8).grew()) == (0, true)
+test "a stall that grew has lost nothing" {
+  expect (stall("a", 5, 3).loss(), stall("a", 5, 3).grew()) == (2 * amount.one, false)
+  expect (stall("a", 5, 5).loss(), stall("a", 5, 5).grew()) == (0, false)
+  expect (stall("a", 5, 8).loss(), stall("a", 5, 8).grew()) == (0, true)
 }
 
 test complaint {
@@ -69,7 +69,7 @@ test "a sound table is accepted, with all of its rows" (first: Entry, rest: List
   entries = [first] + rest
   text = each("", "loaf,baked,sold\n") + written(entries, each("\n", "\r\n"))
   cent = amount.one / 100
-  expect parse(text).rows == entries.map(entry => Row {
+  expect parse(text).stalls == entries.map(entry => Stall {
     name: entry.name.meant,
     before: cent * entry.before,
     after: cent * entry.after,
@@ -93,10 +93,10 @@ fn expect_no_header(name: Str, cell: Str) {
   line = "{name},{quoted(cell)},{quoted(" {cell}\u{a0}")}\n"
   text = ",,\n{line}Bun,0,0"
   if complaint("Bun,0,0\n{line}") == "accepted" {
-    expect parse(text).rows == parse("Bun,0,0\n{line}").rows.reversed()
+    expect parse(text).stalls == parse("Bun,0,0\n{line}").stalls.reversed()
   } else {
     expect complaint(text).starts_with("line 2: ") and complaint(text).contains("--header")
-    expect parse(text, has_header: true).rows == [row("Bun", 0, 0)]
+    expect parse(text, has_header: true).stalls == [stall("Bun", 0, 0)]
   }
 }
 

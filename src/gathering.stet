@@ -2,7 +2,7 @@
 part proofs/gathering
 
 import ./amount { Amount }
-import ./figures { Figures, Row, Unreadable }
+import ./figures { Figures, Stall, Unreadable }
 import ./ranking
 import ./tally { lost }
 
@@ -13,179 +13,184 @@ pub fn keep_top(take figures: Figures, top: Size?) -> Figures {
 
   // Every stall is kept in its order, or else summed into the last one.
   claim if top is some(asked)
-      and raised(given.rows, asked) returns count
-      and choose(given.rows, count) returns marks {
-    small = marked(given.rows, marks, true)
+      and raised(given.stalls, asked) returns count
+      and choose(given.stalls, count) returns marks {
+    small = marked(given.stalls, marks, true)
     if small.size < 2 {
       succeeds and result == given
     } else if succeeds {
-      result.rows.last() is some(others)
+      result.stalls.last() is some(others)
         and is_sum_of(others, small)
-        and result.rows == marked(given.rows, marks, false) + [others]
+        and result.stalls == marked(given.stalls, marks, false) + [others]
     } else {
-      small.sum(row => row.after) > amount.largest
+      small.sum(stall => stall.after) > amount.largest
     }
   }
 
   // Gathering hides no loss, and changes none of the border's totals.
   claim if succeeds {
-    result.rows.sum(row => lost(row)) == given.rows.sum(row => lost(row))
-      and result.rows.sum(row => row.before) == given.rows.sum(row => row.before)
-      and result.rows.sum(row => row.sources) == given.rows.sum(row => row.sources)
+    result.stalls.sum(stall => lost(stall)) == given.stalls.sum(stall => lost(stall))
+      and result.stalls.sum(stall => stall.before) == given.stalls.sum(stall => stall.before)
+      and result.stalls.sum(stall => stall.row_count) == given.stalls.sum(stall => stall.row_count)
       and result.export_rows == given.export_rows
       and result.headings == given.headings
   }
 
   // Nor does it move the blame: the main causes are the same stalls, in the same order.
-  claim if succeeds { main_causes(result.rows) == main_causes(given.rows) }
+  claim if succeeds { main_causes(result.stalls) == main_causes(given.stalls) }
 
   wanted = top else return figures
-  is_gathered = choose(figures.rows, raised(figures.rows, wanted))
-  (kept, rest) = split(figures.rows, is_gathered)
+  is_gathered = choose(figures.stalls, raised(figures.stalls, wanted))
+  (kept, rest) = split(figures.stalls, is_gathered)
   if rest.size < 2 { return figures }
   others = sum_of(rest)
   proof losses_add_up(rest)
-  proof totals_stay(figures.rows, kept, rest, others)
-  proof causes_stay(figures.rows, is_gathered, others)
-  Figures { ..figures, rows: kept + [others] }
+  proof totals_stay(figures.stalls, kept, rest, others)
+  proof causes_stay(figures.stalls, is_gathered, others)
+  Figures { ..figures, stalls: kept + [others] }
 }
 
 // Raises `top` by as little as it takes for the gathered stall not to be a main cause.
-fn raised(rows: [Row], top: Size) -> Size {
+fn raised(stalls: [Stall], top: Size) -> Size {
   claim result >= top
   claim every count in top..=result {
-    if choose(rows, Size(count)) returns marks { takes_blame(rows, marks) == (count < result) }
+    if choose(stalls, Size(count)) returns marks { takes_blame(stalls, marks) == (count < result) }
   }
 
-  if not is_blamed(rows, top) { return top }
+  if not is_blamed(stalls, top) { return top }
 
   // Keeping more stalls never adds to the gathered one's loss, so bisection finds the fewest.
-  var too_few = top, enough = rows.size
+  var too_few = top, enough = stalls.size
   while enough - too_few > 1 {
-    invariant top <= too_few < enough <= rows.size
-    invariant is_blamed(rows, too_few)
-    invariant if choose(rows, enough) returns marks { not takes_blame(rows, marks) }
+    invariant top <= too_few < enough <= stalls.size
+    invariant is_blamed(stalls, too_few)
+    invariant if choose(stalls, enough) returns marks { not takes_blame(stalls, marks) }
 
     middle = (too_few + enough) / 2
-    if is_blamed(rows, middle) { too_few = middle } else { enough = middle }
+    if is_blamed(stalls, middle) { too_few = middle } else { enough = middle }
   }
 
   prove every count in top..enough {
-    if choose(rows, Size(count)) returns marks { takes_blame(rows, marks) }
+    if choose(stalls, Size(count)) returns marks { takes_blame(stalls, marks) }
   } by {
-    fewer_are_blamed(rows, Size(count), too_few)
+    fewer_are_blamed(stalls, Size(count), too_few)
   }
 
   enough
 }
 
 // Whether keeping `top` would leave a gathered stall that lost something, and no less than any.
-fn is_blamed(rows: [Row], top: Size) -> Bool {
-  claim choose(rows, top) returns _ and result == takes_blame(rows, choose(rows, top))
+fn is_blamed(stalls: [Stall], top: Size) -> Bool {
+  claim choose(stalls, top) returns _ and result == takes_blame(stalls, choose(stalls, top))
 
-  (_, rest) = split(rows, choose(rows, top))
-  loss = rest.sum(row => row.loss())
-  rest.size >= 2 and loss > 0 and rows.all(row => row.loss() <= loss)
+  (_, rest) = split(stalls, choose(stalls, top))
+  loss = rest.sum(stall => stall.loss())
+  rest.size >= 2 and loss > 0 and stalls.all(stall => stall.loss() <= loss)
 }
 
 // Returns the stalls that are kept, and then the rest.
-fn split(rows: [Row], is_gathered: [Bool]) -> (List<Row>, List<Row>) {
-  proved require is_gathered.size == rows.size
-  claim result.0 == marked(rows, is_gathered, false) and result.1 == marked(rows, is_gathered, true)
-  claim is_permutation(result.0 + result.1, rows)
+fn split(stalls: [Stall], is_gathered: [Bool]) -> (List<Stall>, List<Stall>) {
+  proved require is_gathered.size == stalls.size
+  claim result.0 == marked(stalls, is_gathered, false)
+    and result.1 == marked(stalls, is_gathered, true)
+  claim is_permutation(result.0 + result.1, stalls)
 
-  var kept = List<Row>(), rest = List<Row>()
-  for at, row in rows {
-    invariant is_permutation(kept + rest, rows[..at])
+  var kept = List<Stall>(), rest = List<Stall>()
+  for at, stall in stalls {
+    invariant is_permutation(kept + rest, stalls[..at])
 
-    if is_gathered[at] { rest.push(row) } else { kept.push(row) }
+    if is_gathered[at] { rest.push(stall) } else { kept.push(stall) }
   }
 
   (kept, rest)
 }
 
-spec fn main_causes(rows: [Row]) -> [Row] { losing(rows, worst_loss(rows)) }
+spec fn main_causes(stalls: [Stall]) -> [Stall] { losing(stalls, worst_loss(stalls)) }
 
-spec fn losing(rows: [Row], loss: Int) -> [Row] {
-  rows.filter(row => lost(row) == loss and loss > 0)
+spec fn losing(stalls: [Stall], loss: Int) -> [Stall] {
+  stalls.filter(stall => lost(stall) == loss and loss > 0)
 }
 
-spec fn worst_loss(rows: [Row]) -> Int {
-  claim result >= 0 and every row in rows { lost(row) <= result }
-  claim result == 0 or any row in rows { lost(row) == result }
+spec fn worst_loss(stalls: [Stall]) -> Int {
+  claim result >= 0 and every stall in stalls { lost(stall) <= result }
+  claim result == 0 or any stall in stalls { lost(stall) == result }
 
-  last = rows.last() else return 0
-  max(worst_loss(rows[..rows.size - 1]), lost(last))
+  last = stalls.last() else return 0
+  max(worst_loss(stalls[..stalls.size - 1]), lost(last))
 }
 
-spec fn takes_blame(rows: [Row], marks: [Bool]) -> Bool {
-  rest = marked(rows, marks, true)
-  rest.size >= 2 and rest.sum(row => lost(row)) >= max(worst_loss(rows), 1)
+spec fn takes_blame(stalls: [Stall], marks: [Bool]) -> Bool {
+  rest = marked(stalls, marks, true)
+  rest.size >= 2 and rest.sum(stall => lost(stall)) >= max(worst_loss(stalls), 1)
 }
 
-spec fn marked(rows: [Row], marks: [Bool], mark: Bool) -> [Row] {
-  claim every row in result {
-    any i in 0..rows.size { rows[i] == row and marks.get(i) == mark }
+spec fn marked(stalls: [Stall], marks: [Bool], mark: Bool) -> [Stall] {
+  claim every stall in result {
+    any i in 0..stalls.size { stalls[i] == stall and marks.get(i) == mark }
   }
 
-  last = rows.last() else return []
-  earlier = marked(rows[..rows.size - 1], marks, mark)
-  if marks.get(rows.size - 1) == mark { earlier + [last] } else { earlier }
+  last = stalls.last() else return []
+  earlier = marked(stalls[..stalls.size - 1], marks, mark)
+  if marks.get(stalls.size - 1) == mark { earlier + [last] } else { earlier }
 }
 
-spec fn is_sum_of(others: Row, rest: [Row]) -> Bool {
-  others.before == rest.sum(row => row.before)
-    and others.after == rest.sum(row => row.after)
-    and others.sources == rest.sum(row => row.sources)
+spec fn is_sum_of(others: Stall, rest: [Stall]) -> Bool {
+  others.before == rest.sum(stall => stall.before)
+    and others.after == rest.sum(stall => stall.after)
+    and others.row_count == rest.sum(stall => stall.row_count)
 }
 
 // Marks the stalls that are to be gathered, if there are enough of them.
-fn choose(rows: [Row], top: Size) -> List<Bool> {
-  claim result.size == rows.size
+fn choose(stalls: [Stall], top: Size) -> List<Bool> {
+  claim result.size == stalls.size
 
   // Those are all but the top ones, and any that grew if one that lost is among them.
-  claim if biggest_losses(rows, top) returns best {
-    loses = any i in 0..rows.size { not best[i] and lost(rows[i]) > 0 }
-    every i, row in rows {
-      result[i] == not (best[i] or (loses and row.after > row.before))
+  claim if biggest_losses(stalls, top) returns best {
+    loses = any i in 0..stalls.size { not best[i] and lost(stalls[i]) > 0 }
+    every i, stall in stalls {
+      result[i] == not (best[i] or (loses and stall.after > stall.before))
     }
   }
 
-  is_top = biggest_losses(rows, top)
-  has_loss = List.filled_by(rows.size, at => not is_top[at] and rows[at].loss() > 0).has(true)
+  is_top = biggest_losses(stalls, top)
+  has_loss = List.filled_by(stalls.size, at => not is_top[at] and stalls[at].loss() > 0).has(true)
 
   // A gain that was summed with a loss would cancel it, and the goat would be too small.
-  List.filled_by(rows.size, at => not is_top[at] and not (has_loss and rows[at].grew()))
+  List.filled_by(stalls.size, at => not is_top[at] and not (has_loss and stalls[at].grew()))
 }
 
-fn biggest_losses(rows: [Row], top: Size) -> List<Bool> {
-  claim result.size == rows.size and result.count(is_top => is_top) == min(top, rows.size)
-  claim every i in 0..rows.size {
-    every j in 0..rows.size {
+fn biggest_losses(stalls: [Stall], top: Size) -> List<Bool> {
+  claim result.size == stalls.size and result.count(is_top => is_top) == min(top, stalls.size)
+  claim every i in 0..stalls.size {
+    every j in 0..stalls.size {
       if result[i] and not result[j] {
-        lost(rows[i]) > lost(rows[j]) or (lost(rows[i]) == lost(rows[j]) and i < j)
+        lost(stalls[i]) > lost(stalls[j]) or (lost(stalls[i]) == lost(stalls[j]) and i < j)
       }
     }
   }
 
-  ranking.pick_largest(rows.map(row => row.loss()), min(top, rows.size), amount.largest)
+  ranking.pick_largest(stalls.map(stall => stall.loss()), min(top, stalls.size), amount.largest)
 }
 
-fn sum_of(rest: [Row]) -> Row {
-  claim if succeeds { is_sum_of(result, rest) } else { rest.sum(row => row.after) > amount.largest }
+fn sum_of(rest: [Stall]) -> Stall {
+  claim if succeeds {
+    is_sum_of(result, rest)
+  } else {
+    rest.sum(stall => stall.after) > amount.largest
+  }
 
   // The first amounts were limited as they were read, but the second ones could even pass an i128.
   var after: Amount = 0
-  for row in rest {
-    after = Amount.of(after + row.after) else fail Unreadable {
+  for stall in rest {
+    after = Amount.of(after + stall.after) else fail Unreadable {
       message: "the second amounts that --top gathers add up to more than 10^18",
     }
   }
 
-  Row {
+  Stall {
     name: "{rest.size.with_commas()} others",
-    before: Amount(rest.sum(row => row.before)),
+    before: Amount(rest.sum(stall => stall.before)),
     after,
-    sources: rest.sum(row => row.sources),
+    row_count: rest.sum(stall => stall.row_count),
   }
 }

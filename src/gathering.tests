@@ -5,7 +5,7 @@ import ./inscription
 fn left_by(top: Size, text: Str) -> Text {
   parsed = figures.parse(text.replace(" ", "\n").replace("MOST", "1000000000000000000"))
   shown = keep_top(parsed, top) catch e { return e.message }
-  shown.rows.map(row => row.name).join(", ")
+  shown.stalls.map(stall => stall.name).join(", ")
 }
 
 test "the earlier stall wins a tie, even if neither lost anything" {
@@ -44,58 +44,59 @@ test "the gathered stall's amounts have the same limit as any other's" {
 type Few = Int where 0 <= it <= 4
 
 // A slow model of README.md's "Gathering the small stalls".
-fn gathered_by_hand(rows: [Row], top: Size) -> List<Row> {
-  var rest = rows.sorted_by(row => min(row.after - row.before, 0))
-  rest.remove_range(0, min(top, rows.size))
-  net_loss = max(rest.sum(row => row.before - row.after), 0)
-  if net_loss != rest.sum(row => max(row.before - row.after, 0)) {
-    rest.retain(row => row.after <= row.before)
+fn gathered_by_hand(stalls: [Stall], top: Size) -> List<Stall> {
+  var rest = stalls.sorted_by(stall => min(stall.after - stall.before, 0))
+  rest.remove_range(0, min(top, stalls.size))
+  net_loss = max(rest.sum(stall => stall.before - stall.after), 0)
+  if net_loss != rest.sum(stall => max(stall.before - stall.after, 0)) {
+    rest.retain(stall => stall.after <= stall.before)
   }
 
-  if rest.size < 2 { return rows }
-  others = Row {
+  if rest.size < 2 { return stalls }
+  others = Stall {
     name: "{rest.size} others",
-    before: Amount(rest.sum(row => row.before)),
-    after: Amount(rest.sum(row => row.after)),
-    sources: rest.sum(row => row.sources),
+    before: Amount(rest.sum(stall => stall.before)),
+    after: Amount(rest.sum(stall => stall.after)),
+    row_count: rest.sum(stall => stall.row_count),
   }
 
-  if others.loss() > 0 and not rows.any(row => row.loss() > others.loss()) {
-    return gathered_by_hand(rows, top + 1)
+  if others.loss() > 0 and not stalls.any(stall => stall.loss() > others.loss()) {
+    return gathered_by_hand(stalls, top + 1)
   }
 
-  rows.filter(row => not rest.has(row)) + [others]
+  stalls.filter(stall => not rest.has(stall)) + [others]
 }
 
-fn expect_gathered_by_hand(rows: [Row], top: Size) {
-  parsed = Figures { rows, headings: ("baked", "sold"), export_rows: 1000 }
+fn expect_gathered_by_hand(stalls: [Stall], top: Size) {
+  parsed = Figures { stalls, headings: ("baked", "sold"), export_rows: 1000 }
   shown = keep_top(parsed, top)
-  expect shown == Figures { ..parsed, rows: gathered_by_hand(rows, top) }
-  expect shown.rows.sum(row => row.loss()) == rows.sum(row => row.loss())
+  expect shown == Figures { ..parsed, stalls: gathered_by_hand(stalls, top) }
+  expect shown.stalls.sum(stall => stall.loss()) == stalls.sum(stall => stall.loss())
 }
 
-test "stalls are gathered as they would be by hand" (stalls: List<(Few, Few, Few)>, more: Few) {
-  rows = List.filled_by(stalls.size, at => {
-    (before, after, sources) = stalls[at]
-    Row { name: "{at}", before: Amount(before), after: Amount(after), sources: sources + 1 }
+test "stalls are gathered as they would be by hand" (drawn: List<(Few, Few, Few)>, more: Few) {
+  stalls = List.filled_by(drawn.size, at => {
+    (before, after, extra_rows) = drawn[at]
+    Stall { name: "{at}", before: Amount(before), after: Amount(after), row_count: extra_rows + 1 }
   })
 
   // The worse the worst stall, the less N has to rise.
-  expect_gathered_by_hand(rows, 1 + more)
+  expect_gathered_by_hand(stalls, 1 + more)
   for loss in [10, 1000] {
     expect_gathered_by_hand(
-      rows + [Row { name: "worst", before: Amount(loss), after: 0 }],
+      stalls + [Stall { name: "worst", before: Amount(loss), after: 0 }],
       1 + more,
     )
   }
 }
 
-type Stalls = List<(Few, Few)> where 1 <= it.size <= 12
+type Pairs = List<(Few, Few)> where 1 <= it.size <= 12
 
-test "the border's verdict is the same, with or without --top" (stalls: Stalls, more: Few) {
-  rows = List.filled_by(stalls.size, at => {
-    Row { name: "{at}", before: Amount(stalls[at].0), after: Amount(stalls[at].1) }
+test "the border's verdict is the same, with or without --top" (pairs: Pairs, more: Few) {
+  stalls = List.filled_by(pairs.size, at => {
+    Stall { name: "{at}", before: Amount(pairs[at].0), after: Amount(pairs[at].1) }
   })
 
-  expect inscription.verdict(keep_top(Figures { rows }, 1 + more).rows) == inscription.verdict(rows)
+  expect inscription.verdict(keep_top(Figures { stalls }, 1 + more).stalls)
+    == inscription.verdict(stalls)
 }

@@ -1,6 +1,6 @@
 import ./figures
 
-fn verdict_on(table_text: Str) -> Text { verdict(figures.parse(table_text).rows) }
+fn verdict_on(table_text: Str) -> Text { verdict(figures.parse(table_text).stalls) }
 
 test verdict_on {
   "a,5,5\nb,1,9"         => "Nothing was lost, so there is no goat."
@@ -11,9 +11,9 @@ test verdict_on {
 
 // Returns what the border says of rounding, when a tile is worth 10.
 fn rounding_of(table_text: Str) -> Text {
-  rows = figures.parse(table_text).rows
+  stalls = figures.parse(table_text).stalls
   worth = Worth(10 * amount.one)
-  line = rounding_line(rows, worth, tally.count_tiles(rows, worth).sum(count => count.bitten))
+  line = rounding_line(stalls, worth, tally.count_tiles(stalls, worth).sum(count => count.bitten))
   line.replace("Each count is rounded up or down by less than one tile.", "Rounded.")
 }
 
@@ -26,7 +26,10 @@ test rounding_of {
 }
 
 fn key_for(counted: Size, export_rows: Size?) -> Text {
-  key(Figures { rows: [Row { name: "a", before: 1, after: 0, sources: counted }], export_rows })
+  key(Figures {
+    stalls: [Stall { name: "a", before: 1, after: 0, row_count: counted }],
+    export_rows,
+  })
 }
 
 test "only an export's key says how many rows were summed" {

@@ -4,7 +4,7 @@ import io
 import system
 import ./amount
 import ./counts
-import ./figures { Row }
+import ./figures { Stall }
 import ./gathering
 import ./picture
 import ./query
@@ -70,20 +70,20 @@ claim before io.save_or_print(out, _) {
 claim before figures.parse(text, _) { last read_table returned read and read == text }
 claim before till.parse(text, _) { last read_table returned read and read == text }
 
-claim before gathering.keep_top(stalls, _) {
-  (last figures.parse returned parsed and parsed == stalls)
-    or (last till.parse returned summed and summed == stalls)
+claim before gathering.keep_top(given, _) {
+  (last figures.parse returned parsed and parsed == given)
+    or (last till.parse returned summed and summed == given)
 }
 
 claim before picture.draw(drawn, _, _) { last gathering.keep_top returned shown and shown == drawn }
 
-// So is what's counted, and a picture from the same run has the same rows and the same worth.
+// So is what's counted, and a picture from the same run has the same stalls and the same worth.
 claim before picture.draw(_, _, _) { not counts.write called }
 
-claim before counts.write(rows, worth) {
-  (last gathering.keep_top returned shown and shown.rows == rows)
+claim before counts.write(stalls, worth) {
+  (last gathering.keep_top returned shown and shown.stalls == stalls)
     and every picture.draw(drawn, drawn_worth, _) returned _ {
-      drawn.rows == rows and drawn_worth == worth
+      drawn.stalls == stalls and drawn_worth == worth
     }
 }
 
@@ -135,13 +135,13 @@ fn is_picture(file: Path) -> Bool {
   io.open(file).read_exact(0, opening.size) is some(start) and start == opening.bytes
 }
 
-fn requested_worth(tile: Str, rows: [Row]) -> Worth {
+fn requested_worth(tile: Str, stalls: [Stall]) -> Worth {
   asked = amount.parse(tile) catch problem {
     fail Failure { exit: :bad_request, message: "--tile {problem.message}" }
   }
 
   worth = Worth.of(asked) else fail Failure { exit: :bad_request, message: "--tile can't be 0" }
-  if not tally.fits(rows, worth, tally.max_tiles) {
+  if not tally.fits(stalls, worth, tally.max_tiles) {
     message = "--tile {tile} would take more than {tally.max_tiles.with_commas()} tiles"
     fail Failure { exit: :bad_request, message }
   }
@@ -191,8 +191,8 @@ fn run(options: Options) {
   }
 
   worth = match options.tile {
-    some(tile) => requested_worth(tile, shown.rows)
-    none => tally.choose_worth(shown.rows)
+    some(tile) => requested_worth(tile, shown.stalls)
+    none => tally.choose_worth(shown.stalls)
   }
 
   if out is not none or not options.counts {
@@ -207,7 +207,7 @@ fn run(options: Options) {
 
   // These come last, so that a run that can't save its picture prints none.
   if options.counts {
-    listing = counts.write(shown.rows, worth)
+    listing = counts.write(shown.stalls, worth)
     io.with_stdout(add => add(listing)) catch e {
       fail Failure { exit: :lost_output, message: "couldn't write the counts: {e}" }
     }

@@ -1,6 +1,6 @@
 // Decides where every counted tile goes: in a shadow, or in the goat.
 import ./coat
-import ./figures { Row }
+import ./figures { Stall }
 import ./goat { Goat }
 import ./grid { Area, Cell }
 import ./layout { Layout, StallAreas }
@@ -9,7 +9,7 @@ import ./rounding { Worth, counts_out, is_nearest }
 import ./shadow { Shadow }
 import ./tally { lost }
 
-// One row's share of the picture. `patch` is where its bitten tiles went.
+// One stall's share of the picture. `patch` is where its bitten tiles went.
 pub data Lot {
   areas: StallAreas,
   kept: List<Cell>,
@@ -18,67 +18,69 @@ pub data Lot {
   has_fringe: Bool,
 }
 
-// There's a lot for each row, in the table's order.
+// There's a lot for each stall, in order.
 pub data Mosaic { side: Int, clearing: Area, lots: List<Lot>, eye: Cell? }
 
-pub fn Mosaic.new(rows: [Row], worth: Worth) -> Mosaic {
-  claim result.lots.size == rows.size
+pub fn Mosaic.new(stalls: [Stall], worth: Worth) -> Mosaic {
+  claim result.lots.size == stalls.size
   claim every lot in result.lots { lot.patch.size == lot.bitten.size }
   claim every i, lot in result.lots {
-    counts_out(lot.kept.size + lot.bitten.size, rows[i].before, worth)
-      and counts_out(lot.kept.size, min(rows[i].before, rows[i].after), worth)
-      and counts_out(lot.patch.size, lost(rows[i]), worth)
+    counts_out(lot.kept.size + lot.bitten.size, stalls[i].before, worth)
+      and counts_out(lot.kept.size, min(stalls[i].before, stalls[i].after), worth)
+      and counts_out(lot.patch.size, lost(stalls[i]), worth)
   }
 
   // The tiles that are laid out are those that --counts prints.
   claim every i, lot in result.lots {
-    count = tally.count_tiles(rows, worth)[i]
+    count = tally.count_tiles(stalls, worth)[i]
     lot.kept.size == count.kept and lot.bitten.size == count.bitten
   }
 
-  claim is_nearest(result.lots.sum(lot => lot.patch.size), rows.sum(row => lost(row)), worth)
-  claim every i in 0..rows.size {
-    every j in 0..rows.size {
-      if lost(rows[i]) > lost(rows[j]) { result.lots[i].patch.size >= result.lots[j].patch.size }
+  claim is_nearest(result.lots.sum(lot => lot.patch.size), stalls.sum(stall => lost(stall)), worth)
+  claim every i in 0..stalls.size {
+    every j in 0..stalls.size {
+      if lost(stalls[i]) > lost(stalls[j]) {
+        result.lots[i].patch.size >= result.lots[j].patch.size
+      }
     }
   }
 
   claim every i, lot in result.lots {
-    lot.has_fringe == (rows[i].after > rows[i].before)
+    lot.has_fringe == (stalls[i].after > stalls[i].before)
       and not (lot.has_fringe and lot.bitten.size > 0)
   }
 
   // The border says that nothing is rounded just when that's so of the tiles.
-  claim tally.is_exact(rows, worth) == every i, lot in result.lots {
-    lot.kept.size * worth == min(rows[i].before, rows[i].after)
-      and lot.patch.size * worth == lost(rows[i])
+  claim tally.is_exact(stalls, worth) == every i, lot in result.lots {
+    lot.kept.size * worth == min(stalls[i].before, stalls[i].after)
+      and lot.patch.size * worth == lost(stalls[i])
   }
 
-  // A row that lost the most has the biggest patch, and that's in one piece.
-  claim if rows.size > 0 {
-    any main in 0..rows.size {
-      is_one_piece(result.lots[main].patch) and every i in 0..rows.size {
-        lost(rows[i]) <= lost(rows[main])
+  // A stall that lost the most has the biggest patch, and that's in one piece.
+  claim if stalls.size > 0 {
+    any main in 0..stalls.size {
+      is_one_piece(result.lots[main].patch) and every i in 0..stalls.size {
+        lost(stalls[i]) <= lost(stalls[main])
           and result.lots[i].patch.size <= result.lots[main].patch.size
       }
     }
   }
 
-  counts = tally.count_tiles(rows, worth)
+  counts = tally.count_tiles(stalls, worth)
   shadows = counts.map(count => Size(count.shadow()))
   bites = counts.map(count => count.bitten)
   animal = Goat(Size(bites.sum()), age(bites.sum(), shadows.sum()))
   plan = Layout(shadows, clearing_side(animal, shadows.sum()))
   offset = offset_to_middle(animal, plan.clearing)
-  main = main_cause(rows, bites)
+  main = main_cause(stalls, bites)
   patches = coat.patches(animal.cells.map(cell => cell.plus(offset)), bites, main)
   if main is some(at) and not is_one_piece(patches[at]) { panic("the main patch is in pieces") }
 
   var lots = List<Lot>()
-  for at, row in rows {
+  for at, stall in stalls {
     areas = plan.stall_areas[at]
     Shadow { kept, bitten } = Shadow(counts[at], areas.shadow, seed: at)
-    lots.push(Lot { areas, kept, bitten, patch: patches[at], has_fringe: row.grew() })
+    lots.push(Lot { areas, kept, bitten, patch: patches[at], has_fringe: stall.grew() })
   }
 
   // The patches hold what was bitten, so what's known of the bites' total is true of the goat.
@@ -94,18 +96,18 @@ pub fn Mosaic.new(rows: [Row], worth: Worth) -> Mosaic {
   }
 }
 
-// The row that lost the most. Of several, it's the one with the most tiles.
-fn main_cause(rows: [Row], bites: [Size]) -> Size? {
-  proved require bites.size == rows.size
-  claim (result is none) == rows.is_empty()
+// The stall that lost the most. Of several, it's the one with the most tiles.
+fn main_cause(stalls: [Stall], bites: [Size]) -> Size? {
+  proved require bites.size == stalls.size
+  claim (result is none) == stalls.is_empty()
   claim if result is some(main) {
-    main < rows.size and every i in 0..rows.size {
-      lost(rows[i]) < lost(rows[main])
-        or (lost(rows[i]) == lost(rows[main]) and bites[i] <= bites[main])
+    main < stalls.size and every i in 0..stalls.size {
+      lost(stalls[i]) < lost(stalls[main])
+        or (lost(stalls[i]) == lost(stalls[main]) and bites[i] <= bites[main])
     }
   }
 
-  List.filled_by(rows.size, at => (rows[at].loss(), bites[at])).find_max_by(pair => pair)
+  List.filled_by(stalls.size, at => (stalls[at].loss(), bites[at])).find_max_by(pair => pair)
 }
 
 fn is_one_piece(cells: [Cell]) -> Bool { grid.pieces(cells).size <= 1 }

@@ -1,7 +1,7 @@
 import ./amount
 import ./figures
 
-fn mosaic_of(table_text: Str) -> Mosaic { Mosaic(figures.parse(table_text).rows, amount.one) }
+fn mosaic_of(table_text: Str) -> Mosaic { Mosaic(figures.parse(table_text).stalls, amount.one) }
 fn goat_of(mosaic: Mosaic) -> Area { grid.bounds(mosaic.lots.flat_map(lot => lot.patch)) }
 
 test "a good month gets a tiny kid, and a terrible one a beast, in the same square" {
@@ -25,7 +25,7 @@ test "a table of zeros has stalls and no goat" {
   expect mosaic.lots.size == 2 and mosaic.eye is none
 }
 
-// The sizes of the pieces of each row's patch.
+// The sizes of the pieces of each stall's patch.
 fn pieces_of(mosaic: Mosaic) -> List<List<Int>> {
   mosaic.lots.map(lot => grid.pieces(lot.patch).map(piece => piece.size))
 }
@@ -38,8 +38,8 @@ type Loss = Int where 0 <= it <= 60
 type Losses = List<Loss> where 1 <= it.size <= 8
 
 test "the biggest piece of the coat is a main cause's, however it's rounded" (losses: Losses) {
-  rows = figures.parse(losses.map(loss => "row,70,{70 - loss}\n").join("")).rows
-  pieces = pieces_of(Mosaic(rows, Worth(amount.one * each(1, 7))))
+  stalls = figures.parse(losses.map(loss => "row,70,{70 - loss}\n").join("")).stalls
+  pieces = pieces_of(Mosaic(stalls, Worth(amount.one * each(1, 7))))
   if pieces.flat_map(sizes => sizes).max() is some(biggest) {
     expect any i, sizes in pieces { sizes == [biggest] and losses.max() == losses[i] }
   }

@@ -3,7 +3,7 @@ import colors { Color }
 import markup
 import ./amount { Amount }
 import ./awning
-import ./figures { Figures, Row }
+import ./figures { Figures, Stall }
 import ./grid { Area, Cell }
 import ./inscription
 import ./lettering { Line }
@@ -19,30 +19,32 @@ import ./traces
 pub const usual_title = "What the Goat Ate"
 
 pub fn draw(figures: Figures, worth: Worth, title: Str = usual_title) -> Text {
-  // Every row is drawn once, in order, with the tiles that were laid out for it.
-  claim draw_stall.calls.size == figures.rows.size
-  claim before draw_stall(lot, row, at) {
+  // Every stall is drawn once, in order, with the tiles that were laid out for it.
+  claim draw_stall.calls.size == figures.stalls.size
+  claim before draw_stall(lot, stall, at) {
     at == draw_stall.calls.size
-      and figures.rows.get(at) == row
-      and Mosaic(figures.rows, worth).lots.get(at) == lot
+      and figures.stalls.get(at) == stall
+      and Mosaic(figures.stalls, worth).lots.get(at) == lot
   }
 
   claim draw_goat.calls.size == 1
-  claim before draw_goat(drawn, rows) {
-    drawn == Mosaic(figures.rows, worth) and rows == figures.rows
+  claim before draw_goat(drawn, stalls) {
+    drawn == Mosaic(figures.stalls, worth) and stalls == figures.stalls
   }
 
-  square = Mosaic(figures.rows, worth)
+  square = Mosaic(figures.stalls, worth)
   goat_tiles = square.lots.sum(lot => lot.patch.size)
   border = Border.around(square.side)
   margin = F64(border.thickness * pitch) * border.scale
   size = F64(square.side * pitch) + 2.0 * margin
 
   // The viewer's font may carry a name far beyond its sign, so the signs go under all the tiles.
-  signs: List<Html> =
-    List.filled_by(square.lots.size, at => draw_sign(square.lots[at].areas.sign, figures.rows[at]))
-  stalls: List<Html> =
-    List.filled_by(square.lots.size, at => draw_stall(square.lots[at], figures.rows[at], at))
+  signs: List<Html> = List.filled_by(
+    square.lots.size,
+    at => draw_sign(square.lots[at].areas.sign, figures.stalls[at]),
+  )
+  drawn_stalls: List<Html> =
+    List.filled_by(square.lots.size, at => draw_stall(square.lots[at], figures.stalls[at], at))
   svg: Html = """
     <svg xmlns="http://www.w3.org/2000/svg" viewBox="{-margin} {-margin} {size} {size}"
       font-family="{lettering.font}" text-anchor="middle">
@@ -53,8 +55,8 @@ pub fn draw(figures: Figures, worth: Worth, title: Str = usual_title) -> Text {
     </g>
     {paving.square(square.side)}
     {signs}
-    {stalls}
-    {draw_goat(square, figures.rows)}
+    {drawn_stalls}
+    {draw_goat(square, figures.stalls)}
     </svg>
 
     """
@@ -68,21 +70,21 @@ fn draw_inscriptions(
   title: Str,
   goat_tiles: Int,
 ) -> Html {
-  proved require is_nearest(goat_tiles, figures.rows.sum(row => lost(row)), worth)
+  proved require is_nearest(goat_tiles, figures.stalls.sum(stall => lost(stall)), worth)
 
   (top, bottom) = border.slabs()
   heading = Line.within(top, baseline: 0.52, size: 0.5, bottom: 0.6)
-  rounding_note = inscription.rounding_line(figures.rows, worth, goat_tiles)
+  rounding_note = inscription.rounding_line(figures.stalls, worth, goat_tiles)
   """
     {heading.carve(lettering.isolate_if_needed(title), is_bold: true)}
-    {Line.within(top, 0.87, 0.26, top: 0.65).carve(inscription.verdict(figures.rows))}
+    {Line.within(top, 0.87, 0.26, top: 0.65).carve(inscription.verdict(figures.stalls))}
     {Line.within(bottom, 0.34, 0.28).carve(inscription.worth_line(worth, goat_tiles), is_bold: true)}
     {Line.within(bottom, 0.62, 0.22).carve(rounding_note)}
     {Line.within(bottom, 0.88, 0.22, top: 0.68).carve(inscription.key(figures))}
     """
 }
 
-fn draw_stall(lot: Lot, row: Row, at: Size) -> Html {
+fn draw_stall(lot: Lot, stall: Stall, at: Size) -> Html {
   tint = palette.tint(at)
   fringe: Html = if lot.has_fringe {
     awning.fringe(lot.areas.shadow, lot.kept, lot.areas.fringe.height)
@@ -92,13 +94,13 @@ fn draw_stall(lot: Lot, row: Row, at: Size) -> Html {
 
   """
     <g class="stall">
-    {tooltip(row)}
+    {tooltip(stall)}
     {awning.draw(lot.areas.awning, tint, lot.has_fringe)}
     {fringe}
     {stones.bed(lot.kept + lot.bitten, palette.mix(tint, palette.white, 0.55), 0.5)}
-    {counted("kept", lot.kept, tint, row, "left")}
+    {counted("kept", lot.kept, tint, stall, "left")}
     {stones.scratch(lot.kept, at, palette.white)}
-    {counted("bitten", lot.bitten, palette.pale(tint), row, "bitten")}
+    {counted("bitten", lot.bitten, palette.pale(tint), stall, "bitten")}
     {stones.scratch(lot.bitten, at, tint)}
     {traces.tooth_marks(lot.kept, lot.bitten, palette.pale(tint))}
     </g>
@@ -106,37 +108,37 @@ fn draw_stall(lot: Lot, row: Row, at: Size) -> Html {
     """
 }
 
-fn draw_sign(sign: Area, row: Row) -> Html {
+fn draw_sign(sign: Area, stall: Stall) -> Html {
   // A name's accents may rise into the margin above its sign.
   name = Line.within(sign, baseline: 0.45, size: 0.5, top: -0.15, bottom: 0.58)
   """
     <g class="sign">
-    {tooltip(row)}
-    {name.carve(lettering.isolate_if_needed(name.shorten(row.name)), is_bold: true)}
-    {Line.within(sign, baseline: 0.88, size: 0.38).carve(change(row))}
+    {tooltip(stall)}
+    {name.carve(lettering.isolate_if_needed(name.shorten(stall.name)), is_bold: true)}
+    {Line.within(sign, baseline: 0.88, size: 0.38).carve(change(stall))}
     </g>
 
     """
 }
 
-fn tooltip(row: Row) -> Html {
-  "<title>{lettering.isolate(row.name)}: {change(row)}</title>"
+fn tooltip(stall: Stall) -> Html {
+  "<title>{lettering.isolate(stall.name)}: {change(stall)}</title>"
 }
 
-// The row's own figures, which are never rounded.
-fn change(row: Row) -> Text {
-  both = "{amount.show(row.before)} → {amount.show(row.after)}"
-  if row.grew() {
-    return "{both} (+{amount.show(Amount(row.after - row.before))})"
+// The stall's own figures, which are never rounded.
+fn change(stall: Stall) -> Text {
+  both = "{amount.show(stall.before)} → {amount.show(stall.after)}"
+  if stall.grew() {
+    return "{both} (+{amount.show(Amount(stall.after - stall.before))})"
   }
 
-  if row.loss() > 0 { "{both} (−{amount.show(row.loss())})" } else { both }
+  if stall.loss() > 0 { "{both} (−{amount.show(stall.loss())})" } else { both }
 }
 
-fn draw_goat(square: Mosaic, rows: [Row]) -> Html {
-  patches: List<Html> = List.filled_by(rows.size, at => {
+fn draw_goat(square: Mosaic, stalls: [Stall]) -> Html {
+  patches: List<Html> = List.filled_by(stalls.size, at => {
     patch = square.lots[at].patch
-    tiles = counted("patch", patch, palette.tint(at), rows[at], "in the goat")
+    tiles = counted("patch", patch, palette.tint(at), stalls[at], "in the goat")
     Html.join([tiles, stones.scratch(patch.filter(cell => square.eye != cell), at, palette.white)])
   })
 
@@ -162,8 +164,8 @@ fn draw_goat(square: Mosaic, rows: [Row]) -> Html {
 
 // A group of tiles that a reader can count. Pointing at it shows the answer, so whatever is painted
 // over a tile has to let the pointer through.
-fn counted(kind: Literal, cells: [Cell], color: Color, row: Row, fate: Str) -> Html {
-  label = "{lettering.isolate(row.name)}, {fate}"
+fn counted(kind: Literal, cells: [Cell], color: Color, stall: Stall, fate: Str) -> Html {
+  label = "{lettering.isolate(stall.name)}, {fate}"
   tiles: List<Html> = cells.map(cell => stones.tile(cell, color, 0.025))
   "<g class='{kind}'><title>{label}: {cells.size.with_noun("tile", "tiles")}</title>{tiles}</g>\n"
 }

@@ -1,12 +1,12 @@
 // Adds up the rows of each name.
 import ./amount { Amount }
-import ./figures { Row }
+import ./figures { Row, Stall }
 
 // What one row of an export says.
 pub spec data Sale { name: [u8], before: Int, after: Int }
 
 // Whether the stalls are in order of name, and each sale is in its own name's stall, just once.
-pub spec fn are_sums_of(stalls: [Row], sales: [Sale]) -> Bool {
+pub spec fn are_sums_of(stalls: [Stall], sales: [Sale]) -> Bool {
   stalls.strictly_sorted((a, b) => a.name.bytes.less(b.name))
     and every stall in stalls { is_sum_of(stall, sales) }
     and every sale in sales {
@@ -14,16 +14,21 @@ pub spec fn are_sums_of(stalls: [Row], sales: [Sale]) -> Bool {
     }
 }
 
-spec fn is_sum_of(stall: Row, sales: [Sale]) -> Bool {
+spec fn is_sum_of(stall: Stall, sales: [Sale]) -> Bool {
   own = sales.filter(sale => sale.name == stall.name)
   own.size > 0
-    and stall.sources == own.size
+    and stall.row_count == own.size
     and stall.before == own.sum(sale => sale.before)
     and stall.after == own.sum(sale => sale.after)
 }
 
 // The same sales, in any order, give the same stalls.
-pub proof fn order_is_ignored(stalls: [Row], sales: [Sale], other_stalls: [Row], shuffled: [Sale]) {
+pub proof fn order_is_ignored(
+  stalls: [Stall],
+  sales: [Sale],
+  other_stalls: [Stall],
+  shuffled: [Sale],
+) {
   require are_sums_of(stalls, sales), are_sums_of(other_stalls, shuffled)
   require is_permutation(sales, shuffled)
   claim stalls == other_stalls
@@ -40,7 +45,7 @@ pub proof fn order_is_ignored(stalls: [Row], sales: [Sale], other_stalls: [Row],
   same_members_sorted(stalls, other_stalls, (a, b) => a.name.bytes.less(b.name))
 }
 
-proof fn is_among(stall: Row, sales: [Sale], stalls: [Row], shuffled: [Sale]) {
+proof fn is_among(stall: Stall, sales: [Sale], stalls: [Stall], shuffled: [Sale]) {
   require is_sum_of(stall, sales), are_sums_of(stalls, shuffled), is_permutation(sales, shuffled)
   claim stalls.has(stall)
 
@@ -49,7 +54,7 @@ proof fn is_among(stall: Row, sales: [Sale], stalls: [Row], shuffled: [Sale]) {
 
 // `added` is every sale so far, and is only there for the proofs.
 pub type Sums {
-  by_name: Map<Text, Row> = Map(),
+  by_name: Map<Text, Stall> = Map(),
   offered: Amount = 0,
   pub readonly added: ProofOnly<List<Sale>> = proof_only([]),
 }
@@ -68,21 +73,21 @@ pub fn Sums.add(edit self, row: Row, line: Int) {
 
   // This limit covers each name's first amounts too.
   @offered = figures.add_first_amount(@offered, row, line)
-  so_far = @by_name.get(row.name) else Row { name: row.name, before: 0, after: 0, sources: 0 }
+  so_far = @by_name.get(row.name) else Stall { name: row.name, before: 0, after: 0, row_count: 0 }
   after = Amount.of(so_far.after + row.after)
     else fail figures.refusal(line, "this name's second amounts add up to more than 10^18")
-  @by_name[row.name] = Row {
+  @by_name[row.name] = Stall {
     name: row.name,
     before: so_far.before + row.before,
     after,
-    sources: so_far.sources + 1,
+    row_count: so_far.row_count + 1,
   }
 
   @added = proof_only(@added + [Sale { name: row.name, before: row.before, after: row.after }])
 }
 
-// Returns a row for each name. Text is compared by its UTF-8, which keeps code points in order.
-pub fn Sums.stalls(self) -> List<Row> {
+// Returns a stall for each name. Text is compared by its UTF-8, which keeps code points in order.
+pub fn Sums.stalls(self) -> List<Stall> {
   claim are_sums_of(result, @added)
 
   names = @by_name.keys().sorted()

@@ -1,6 +1,8 @@
 import ./figures
 
-fn worth_for(table_text: Str) -> Text { amount.show(choose_worth(figures.parse(table_text).rows)) }
+fn worth_for(table_text: Str) -> Text {
+  amount.show(choose_worth(figures.parse(table_text).stalls))
+}
 
 test worth_for {
   "a,120,85\nb,40,44"       => "1"
@@ -19,15 +21,15 @@ test worth_for {
 test "a long table gets more tiles" { expect worth_for("a,50,1\n".repeat(300)) == "1" }
 
 fn counts_for(table_text: Str, worth: Int) -> List<(Size, Size)> {
-  counts = count_tiles(figures.parse(table_text).rows, Worth(amount.one * worth))
+  counts = count_tiles(figures.parse(table_text).stalls, Worth(amount.one * worth))
   counts.map(count => (count.kept, count.bitten))
 }
 
-test "each unit is a tile, and a row that grew keeps just its first amount" {
+test "each unit is a tile, and a stall that grew keeps just its first amount" {
   expect counts_for("a,120,85\nb,40,44\nc,7,7\nd,9,0", 1) == [(85, 35), (40, 0), (7, 0), (0, 9)]
 }
 
-test "a row that lost everything keeps no tile, however it's rounded" {
+test "a stall that lost everything keeps no tile, however it's rounded" {
   expect counts_for("a,106,0\nb,106,0", 10) == [(0, 11), (0, 10)]
 }
 

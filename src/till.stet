@@ -94,7 +94,7 @@ pub fn parse(text: Str, query: Query) -> Figures {
 
   stalls = sums.stalls()
   if stalls.is_empty() { fail Unreadable { message: "no row counts" } }
-  summary = Figures { rows: stalls, headings: (query.before, query.after), export_rows }
+  summary = Figures { stalls, headings: (query.before, query.after), export_rows }
   spec lines = seen.filter(cells => is_filled(cells))
   prove if csv.rows(text, ',') returns written { written == seen }
   prove body.size > 0
@@ -118,16 +118,16 @@ pub proof fn order_is_ignored(
   claim first == second
 
   sums.order_is_ignored(
-    first.rows,
+    first.stalls,
     sales_in(query, header, body),
-    second.rows,
+    second.stalls,
     sales_in(query, header, shuffled),
   )
 }
 
 // Whether the figures are what the query makes of the rows below this header.
 spec fn is_summary(figures: Figures, query: Query, header: [Text], body: [List<Text>]) -> Bool {
-  are_sums_of(figures.rows, sales_in(query, header, body))
+  are_sums_of(figures.stalls, sales_in(query, header, body))
     and figures.headings == (query.before, query.after)
     and figures.export_rows is some(count)
     and count == body.size

@@ -1,38 +1,38 @@
 import random
 import ./amount
 import ./counts
-import ./figures { Row }
+import ./figures { Stall }
 import ./picture
 import ./query { Filter }
 import ./tally
 
 fn by_item() -> Query { Query { by: "item", before: "baked", after: "sold" } }
 
-fn stall(name: Str, sources: Size, before: Int, after: Int) -> Row {
-  Row { name, before: amount.one * before, after: amount.one * after, sources }
+fn stall(name: Str, row_count: Size, before: Int, after: Int) -> Stall {
+  Stall { name, before: amount.one * before, after: amount.one * after, row_count: row_count }
 }
 
 test "the columns are found by their trimmed headings, and the others may hold anything" {
   text =
     "\u{feff},,\r\nx,sold\u{a0},x, item,Item,baked\r\n-1,4,\"a,\nb\",Rye,,9\r\n ,\r\n,1,,Rye ,?,2"
   figures = parse(text, by_item())
-  expect figures.rows == [stall("Rye", 2, 11, 5)] and figures.headings == ("baked", "sold")
+  expect figures.stalls == [stall("Rye", 2, 11, 5)] and figures.headings == ("baked", "sold")
 }
 
 test "a header may be figures, or have a blank heading" {
   query = Query { by: "", before: "2025", after: "2026" }
-  expect parse(",2025,2026\nRye,3,1", query).rows == [stall("Rye", 1, 3, 1)]
+  expect parse(",2025,2026\nRye,3,1", query).stalls == [stall("Rye", 1, 3, 1)]
 }
 
 test "a gain offsets a loss within a stall, and not between stalls" {
-  rows = parse("item,baked,sold\nBun,30,15\nBun,20,25\nRye,1,90", by_item()).rows
-  expect rows.map(row => row.loss()) == [10 * amount.one, 0]
+  stalls = parse("item,baked,sold\nBun,30,15\nBun,20,25\nRye,1,90", by_item()).stalls
+  expect stalls.map(each => each.loss()) == [10 * amount.one, 0]
 }
 
 test "stalls are in order of code points, and not of case, accents or UTF-16" {
   names: List<Text> = ["10", "9", "Rye", "Rye bun", "e\u{301}", "rye", "é", "\u{ff21}", "🍞"]
   text = "item,baked,sold\n" + names.reversed().map(name => "{name},1,0\n").join("")
-  expect parse(text, by_item()).rows.map(row => row.name) == names
+  expect parse(text, by_item()).stalls.map(each => each.name) == names
 }
 
 fn complaint(text: Str) -> Text {
@@ -64,7 +64,7 @@ fn left_by(only: Str, skip: Str, text: Str = shops) -> Text {
   filters =
     only.words().map(word => Filter(:only, word)) + skip.words().map(word => Filter(:skip, word))
   figures = parse(text, Query { ..by_item(), filters }) catch e { return e.message }
-  figures.rows.map(row => row.name).join(" ")
+  figures.stalls.map(each => each.name).join(" ")
 }
 
 test "a row needs one --only for each heading, and no --skip" {
@@ -131,7 +131,7 @@ fn summed(entries: [Entry], wishes: [Wish]) -> Figures {
 }
 
 // A slow model of README.md's "A till's export". It has no stalls for an export that's refused.
-fn summed_by_hand(entries: [Entry], wishes: [Wish]) -> List<Row> {
+fn summed_by_hand(entries: [Entry], wishes: [Wish]) -> List<Stall> {
   if wishes.any(wish => not entries.any(entry => wish.is_met_by(entry))) { return [] }
 
   var left = entries.filter(entry => not wishes.any(wish => wish.is_skip and wish.is_met_by(entry)))
@@ -145,15 +145,15 @@ fn summed_by_hand(entries: [Entry], wishes: [Wish]) -> List<Row> {
   tenth = amount.one / 10
   stalls = ["Rye", "Rye, dark", "rye"].map(name => {
     own = left.filter(entry => entry.item.meant == name)
-    Row {
+    Stall {
       name,
       before: tenth * own.sum(entry => Int(entry.baked)),
       after: tenth * own.sum(entry => Int(entry.sold)),
-      sources: own.size,
+      row_count: own.size,
     }
   })
 
-  stalls.filter(row => row.sources > 0)
+  stalls.filter(each => each.row_count > 0)
 }
 
 test "an export is summed, or refused, as it would be by hand" (entries: Entries, wishes: Wishes) {
@@ -162,14 +162,14 @@ test "an export is summed, or refused, as it would be by hand" (entries: Entries
     expect summed(entries, wishes) fails Unreadable { .. }
   } else {
     figures = summed(entries, wishes)
-    expect figures.rows == expected and figures.export_rows == entries.size
+    expect figures.stalls == expected and figures.export_rows == entries.size
   }
 }
 
 fn picture_and_counts(entries: [Entry]) -> (Text, Text) {
   figures = summed(entries, [])
-  worth = tally.choose_worth(figures.rows) * 50
-  (picture.draw(figures, worth), counts.write(figures.rows, worth))
+  worth = tally.choose_worth(figures.stalls) * 50
+  (picture.draw(figures, worth), counts.write(figures.stalls, worth))
 }
 
 test "reordering the rows changes neither the picture nor the counts" (

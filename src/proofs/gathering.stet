@@ -2,58 +2,59 @@
 part of gathering
 
 // Unless a gain meets a loss, a sum of stalls loses just what they did.
-proof fn losses_add_up(rows: [Row]) {
-  require rows.all(row => row.after <= row.before) or rows.all(row => row.after >= row.before)
-  claim rows.sum(row => lost(row))
-    == max(rows.sum(row => row.before) - rows.sum(row => row.after), 0)
+proof fn losses_add_up(stalls: [Stall]) {
+  require stalls.all(stall => stall.after <= stall.before)
+    or stalls.all(stall => stall.after >= stall.before)
+  claim stalls.sum(stall => lost(stall))
+    == max(stalls.sum(stall => stall.before) - stalls.sum(stall => stall.after), 0)
 }
 
-proof fn totals_stay(rows: [Row], kept: [Row], rest: [Row], others: Row) {
-  require is_permutation(kept + rest, rows)
-  require is_sum_of(others, rest), lost(others) == rest.sum(row => lost(row))
-  claim (kept + [others]).sum(row => lost(row)) == rows.sum(row => lost(row))
-  claim (kept + [others]).sum(row => row.before) == rows.sum(row => row.before)
-  claim (kept + [others]).sum(row => row.sources) == rows.sum(row => row.sources)
+proof fn totals_stay(stalls: [Stall], kept: [Stall], rest: [Stall], others: Stall) {
+  require is_permutation(kept + rest, stalls)
+  require is_sum_of(others, rest), lost(others) == rest.sum(stall => lost(stall))
+  claim (kept + [others]).sum(stall => lost(stall)) == stalls.sum(stall => lost(stall))
+  claim (kept + [others]).sum(stall => stall.before) == stalls.sum(stall => stall.before)
+  claim (kept + [others]).sum(stall => stall.row_count) == stalls.sum(stall => stall.row_count)
 }
 
-proof fn causes_stay(rows: [Row], marks: [Bool], others: Row) {
-  require marks.size == rows.size
-  require lost(others) == marked(rows, marks, true).sum(row => lost(row))
-  require lost(others) < max(worst_loss(rows), 1)
-  claim main_causes(marked(rows, marks, false) + [others]) == main_causes(rows)
+proof fn causes_stay(stalls: [Stall], marks: [Bool], others: Stall) {
+  require marks.size == stalls.size
+  require lost(others) == marked(stalls, marks, true).sum(stall => lost(stall))
+  require lost(others) < max(worst_loss(stalls), 1)
+  claim main_causes(marked(stalls, marks, false) + [others]) == main_causes(stalls)
 
-  worst_are_kept(rows, marks, worst_loss(rows))
-  kept = marked(rows, marks, false)
-  prove worst_loss(kept) == worst_loss(rows)
+  worst_are_kept(stalls, marks, worst_loss(stalls))
+  kept = marked(stalls, marks, false)
+  prove worst_loss(kept) == worst_loss(stalls)
 }
 
 // If the rest lost less than this between them, none of them lost this much.
-proof fn worst_are_kept(rows: [Row], marks: [Bool], loss: Int) {
-  require rows.size <= marks.size
-  require marked(rows, marks, true).sum(row => lost(row)) < max(loss, 1)
-  claim losing(marked(rows, marks, false), loss) == losing(rows, loss)
+proof fn worst_are_kept(stalls: [Stall], marks: [Bool], loss: Int) {
+  require stalls.size <= marks.size
+  require marked(stalls, marks, true).sum(stall => lost(stall)) < max(loss, 1)
+  claim losing(marked(stalls, marks, false), loss) == losing(stalls, loss)
 
-  if rows.size > 0 { worst_are_kept(rows[..rows.size - 1], marks, loss) }
+  if stalls.size > 0 { worst_are_kept(stalls[..stalls.size - 1], marks, loss) }
 }
 
 // Keeping fewer stalls only adds to those that are gathered.
-proof fn fewer_are_blamed(rows: [Row], fewer: Size, more: Size) {
+proof fn fewer_are_blamed(stalls: [Stall], fewer: Size, more: Size) {
   require fewer <= more
-  claim if choose(rows, fewer) returns wide and choose(rows, more) returns narrow {
-    if takes_blame(rows, narrow) { takes_blame(rows, wide) }
+  claim if choose(stalls, fewer) returns wide and choose(stalls, more) returns narrow {
+    if takes_blame(stalls, narrow) { takes_blame(stalls, wide) }
   }
 
-  if choose(rows, fewer) returns wide
-      and choose(rows, more) returns narrow
-      and takes_blame(rows, narrow) {
-    few = biggest_losses(rows, fewer)
-    many = biggest_losses(rows, more)
+  if choose(stalls, fewer) returns wide
+      and choose(stalls, more) returns narrow
+      and takes_blame(stalls, narrow) {
+    few = biggest_losses(stalls, fewer)
+    many = biggest_losses(stalls, more)
     if is_subset(many, few) { subset_is_smaller(many, few) }
 
     // If one of the few weren't among the many, all of those would outrank it, and be among the
     // few.
     prove is_subset(few, many)
-    subset_loses_less(rows, narrow, wide)
+    subset_loses_less(stalls, narrow, wide)
   }
 }
 
@@ -70,11 +71,11 @@ proof fn subset_is_smaller(narrow: [Bool], wide: [Bool]) {
   }
 }
 
-proof fn subset_loses_less(rows: [Row], narrow: [Bool], wide: [Bool]) {
-  require is_subset(narrow, wide), rows.size <= wide.size
-  claim marked(rows, narrow, true).size <= marked(rows, wide, true).size
-  claim marked(rows, narrow, true).sum(row => lost(row))
-    <= marked(rows, wide, true).sum(row => lost(row))
+proof fn subset_loses_less(stalls: [Stall], narrow: [Bool], wide: [Bool]) {
+  require is_subset(narrow, wide), stalls.size <= wide.size
+  claim marked(stalls, narrow, true).size <= marked(stalls, wide, true).size
+  claim marked(stalls, narrow, true).sum(stall => lost(stall))
+    <= marked(stalls, wide, true).sum(stall => lost(stall))
 
-  if rows.size > 0 { subset_loses_less(rows[..rows.size - 1], narrow, wide) }
+  if stalls.size > 0 { subset_loses_less(stalls[..stalls.size - 1], narrow, wide) }
 }
