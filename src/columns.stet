@@ -1,7 +1,8 @@
 // Finds a query's headings in an export's header, and so which of its rows count.
 import unicode
-import ./figures { Unreadable, trimmed }
+import ./figures { Unreadable }
 import ./query { Filter, Query, column_of, is_counted }
+import ./sheet { trimmed }
 
 // A filter, and the column that it looks at.
 pub data Probe { filter: Filter, column: Size }

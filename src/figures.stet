@@ -2,6 +2,7 @@
 import csv
 import unicode
 import ./amount { Amount }
+import ./sheet { is_filled, trimmed }
 
 // What one row of the table says.
 pub data Row { name: Text, before: Amount, after: Amount }
@@ -23,6 +24,10 @@ pub data Figures {
 
 pub data Unreadable { message: Text }
 
+pub fn Unreadable.at(line: Int, reason: Str) -> Unreadable {
+  Unreadable { message: "line {line}: {reason}" }
+}
+
 // The first row is a header if `has_header` says so, or if it has two different words for amounts.
 pub fn parse(text: Str, has_header: Bool = false) -> Figures {
   // Damaged CSV is refused, and not read as far as the damage.
@@ -42,30 +47,17 @@ pub fn parse(text: Str, has_header: Bool = false) -> Figures {
     result.stalls.size > 0 and result.stalls.sum(stall => stall.before) <= amount.largest
   }
 
-  var reader = csv.reader(text, ','), figures = Figures { stalls: [] }
+  var reader = sheet.Reader(text), figures = Figures { stalls: [] }
   var is_first = true, total: Amount = 0
-  spec max_cells = reader.max_cells
-  spec var seen: [List<Text>] = []
-  spec whole = csv.table_of(csv.without_bom(text, true), ',')
-  while (reader.next() catch e { fail refusal(e.line, "{e.kind.message()}") }) {
-    spec filled = seen.filter(cells => is_filled(cells))
-
-    invariant reader.separator_byte() == ',' and not reader.is_exact()
-    invariant seen.size <= whole.size and csv.has_same_cells(seen, whole[..seen.size])
-    invariant whole[seen.size..] == csv.table_of(reader.remaining(), ',')
-    invariant if csv.is_table(reader.remaining(), ',', max_cells) {
-      csv.is_table(csv.without_bom(text, true), ',', max_cells)
-    }
-
-    invariant is_first == (filled.size == 0)
+  while reader.next() {
+    invariant reader.is_sound() and reader.text == text
+    invariant is_first == (reader.rows().size == 0)
     invariant total == figures.stalls.sum(stall => stall.before)
-    invariant are_stalls_of(figures.stalls, filled, has_header)
+    invariant are_stalls_of(figures.stalls, reader.rows(), has_header)
 
-    line = reader.line
-    cells = reader.row
-    spec seen += [cells]
-    if is_blank(cells) { continue }
-    [name, before, after] = cells else fail refusal(
+    line = reader.line()
+    cells = reader.cells()
+    [name, before, after] = cells else fail Unreadable.at(
       line,
       "expected a name and two amounts, but found {cells.size.with_noun("cell", "cells")}",
     )
@@ -98,7 +90,7 @@ pub fn parse_row(name: Str, before: Str, after: Str, line: Int) -> Row {
       and amount.spells(trimmed(after), result.after)
   }
 
-  if unicode.trim(name).is_empty() { fail refusal(line, "the row has no name") }
+  if unicode.trim(name).is_empty() { fail Unreadable.at(line, "the row has no name") }
   Row {
     name: unicode.trim(name),
     before: parse_amount(unicode.trim(before), line),
@@ -108,7 +100,7 @@ pub fn parse_row(name: Str, before: Str, after: Str, line: Int) -> Row {
 
 pub fn add_first_amount(total: Amount, row: Row, line: Int) -> Amount {
   Amount.of(total + row.before)
-    else fail refusal(line, "the first amounts add up to more than 10^18")
+    else fail Unreadable.at(line, "the first amounts add up to more than 10^18")
 }
 
 // Whether each row but a header has become a stall, in order, and nothing else has.
@@ -131,21 +123,6 @@ spec fn has_headings(cells: [Text]) -> Bool {
     and every cell in cells[1..] { cell.size <= Size.max_items() and is_word(cell) }
 }
 
-pub spec fn is_filled(cells: [Text]) -> Bool {
-  any cell in cells { trimmed(cell).size > 0 }
-}
-
-// A proof's text may be of any size, but no real cell is too large to trim.
-pub spec fn trimmed(cell: Str) -> [u8] {
-  if cell.size <= Size.max_items() { unicode.trim(cell) } else { cell }
-}
-
-pub fn is_blank(cells: [Text]) -> Bool {
-  claim result == not is_filled(cells)
-
-  cells.all(cell => unicode.trim(cell).is_empty())
-}
-
 fn is_word(cell: Str) -> Bool {
   // So a row of figures is never dropped as a header.
   claim if trimmed(cell).first() is some('0'..='9' | '.' | '-') { not result }
@@ -155,7 +132,7 @@ fn is_word(cell: Str) -> Bool {
 
 fn parse_amount(cell: Str, line: Int) -> Amount {
   amount.parse(cell) catch problem {
-    fail refusal(line, "\"{unicode.truncate(cell, 40)}\" {problem.message}")
+    fail Unreadable.at(line, "\"{unicode.truncate(cell, 40)}\" {problem.message}")
   }
 }
 
@@ -164,8 +141,4 @@ fn check_not_heading(cell: Str, line: Int) {
   _ = parse_amount(cell, line) catch e {
     fail Unreadable { message: "{e.message}; --header accepts this row as a header" }
   }
-}
-
-pub fn refusal(line: Int, reason: Str) -> Unreadable {
-  Unreadable { message: "line {line}: {reason}" }
 }

@@ -1,6 +1,6 @@
 // What the user wants from an export: which columns to read, and which rows count.
 import unicode
-import ./figures { trimmed }
+import ./sheet { trimmed }
 
 // `by`, `before` and `after` are the headings of the name and the two amounts. All text is trimmed.
 pub data Query { by: Text, before: Text, after: Text, filters: List<Filter> = [] }

@@ -1,6 +1,6 @@
 // Adds up the rows of each name.
 import ./amount { Amount }
-import ./figures { Row, Stall }
+import ./figures { Row, Stall, Unreadable }
 
 // What one row of an export says.
 pub spec data Sale { name: [u8], before: Int, after: Int }
@@ -75,7 +75,7 @@ pub fn Sums.add(edit self, row: Row, line: Int) {
   @offered = figures.add_first_amount(@offered, row, line)
   so_far = @by_name.get(row.name) else Stall { name: row.name, before: 0, after: 0, row_count: 0 }
   after = Amount.of(so_far.after + row.after)
-    else fail figures.refusal(line, "this name's second amounts add up to more than 10^18")
+    else fail Unreadable.at(line, "this name's second amounts add up to more than 10^18")
   @by_name[row.name] = Stall {
     name: row.name,
     before: so_far.before + row.before,

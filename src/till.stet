@@ -2,8 +2,9 @@
 import csv
 import ./amount
 import ./columns { Columns, Probe }
-import ./figures { Figures, Unreadable, is_blank, is_filled, refusal }
+import ./figures { Figures, Row, Unreadable }
 import ./query { Filter, Query, cell_under, is_counted, is_match }
+import ./sheet { is_filled, trimmed }
 import ./sums { Sale, Sums, are_sums_of }
 
 // Returns a stall for each name, in order of name.
@@ -16,92 +17,91 @@ pub fn parse(text: Str, query: Query) -> Figures {
     lines.size > 1 and is_summary(result, query, lines[0], lines[1..])
   }
 
-  var reader = csv.reader(text, ','), found: Columns? = none, unmatched = List<Probe>()
-  var sums = Sums(), export_rows: Size = 0
-  spec max_cells = reader.max_cells
-  spec whole = csv.table_of(csv.without_bom(text, true), ',')
-  spec var seen: [List<Text>] = []
-  spec var body: [List<Text>] = []
-  while (reader.next() catch e { fail refusal(e.line, "{e.kind.message()}") }) {
-    spec filled = seen.filter(cells => is_filled(cells))
-
-    invariant reader.separator_byte() == ',' and not reader.is_exact()
-    invariant seen.size <= whole.size and csv.has_same_cells(seen, whole[..seen.size])
-    invariant whole[seen.size..] == csv.table_of(reader.remaining(), ',')
-    invariant if csv.is_table(reader.remaining(), ',', max_cells) {
-      csv.is_table(csv.without_bom(text, true), ',', max_cells)
-    }
-
-    invariant export_rows == body.size and match found {
-      none => filled.size == 0 and body.size == 0 and sums.added.size == 0
-      some(known) => known.query == query and filled == [known.header] + body
-    }
-
-    invariant if found is some(known) { sums.added == sales_in(query, known.header, body) }
-    invariant if found is some(known) {
-      every cells in body { cells.size == known.header.size }
-    }
-
-    invariant if found is some(known) {
-      every probe in unmatched { known.probes.has(probe) }
-    }
-
-    invariant if found is some(known) {
-      every probe in known.probes {
-        unmatched.has(probe) or is_used(probe.filter, known.header, body)
-      }
-    }
-
-    line = reader.line
-    cells = reader.row
-    spec seen += [cells]
-    if is_blank(cells) { continue }
-    columns = found else {
-      header = Columns(query, cells)
-      unmatched = copy header.probes
-      found = header
-      continue
-    }
-
-    if cells.size != columns.width {
-      fail refusal(line, "expected {columns.width} cells, as in the header, but found {cells.size}")
-    }
-
-    export_rows += 1
-    spec body += [cells]
-    unmatched.retain(probe => not probe.matches(cells))
-    if columns.admit(cells) {
-      row = figures.parse_row(
-        cells[columns.name],
-        cells[columns.before],
-        cells[columns.after],
-        line,
-      )
-      proof amount.spells_one_amount(cell_under(query.before, columns.header, cells), row.before)
-      proof amount.spells_one_amount(cell_under(query.after, columns.header, cells), row.after)
-      sums.add(row, line)
-    }
-  }
-
-  if found is none {
+  var reader = sheet.Reader(text)
+  if not reader.next() {
     fail Unreadable { message: "the table is empty, so it has no \"{query.by}\"" }
   }
 
-  if not unmatched.is_empty() {
-    options = unmatched.map(probe => probe.filter.option())
+  var ledger = Ledger(query, reader.cells())
+  while reader.next() {
+    invariant reader.is_sound() and reader.text == text and ledger.columns.query == query
+    invariant reader.rows() == [ledger.columns.header] + ledger.body
+
+    ledger.enter(reader.cells(), reader.line())
+  }
+
+  ledger.close(query)
+}
+
+// What the rows below the header have come to so far. `body` is those rows, and is only there for
+// the proofs.
+type Ledger {
+  columns: Columns,
+  unmatched: List<Probe>,  // The filters that no row has matched yet.
+  sums: Sums = Sums(),
+  export_rows: Size = 0,
+  body: ProofOnly<List<List<Text>>> = proof_only([]),
+}
+  claim @export_rows == @body.size
+  claim @sums.added == sales_in(@columns.query, @columns.header, @body)
+  claim every cells in @body { cells.size == @columns.width }
+  claim every probe in @unmatched { @columns.probes.has(probe) }
+  claim every probe in @columns.probes {
+    @unmatched.has(probe) or is_used(probe.filter, @columns.header, @body)
+  }
+
+fn Ledger.new(query: Query, header: [Text]) -> Ledger {
+  claim if succeeds {
+    result.columns.query == query and result.columns.header == header and result.body.size == 0
+  }
+
+  columns = Columns(query, header)
+  Ledger { unmatched: columns.probes, columns }
+}
+
+// Takes in the next row, and sums it if the filters let it through.
+fn Ledger.enter(edit self, cells: [Text], line: Int) {
+  claim if succeeds { @body == old @body + [cells] and @columns == old @columns }
+
+  if cells.size != @columns.width {
+    reason = "expected {@columns.width} cells, as in the header, but found {cells.size}"
+    fail Unreadable.at(line, reason)
+  }
+
+  if @columns.admit(cells) { @sums.add(row_in(@columns, cells, line), line) }
+  @unmatched.retain(probe => not probe.matches(cells))
+  @export_rows += 1
+  @body = proof_only(@body + [cells])
+}
+
+fn row_in(columns: Columns, cells: [Text], line: Int) -> Row {
+  proved require cells.size == columns.width
+  claim if succeeds {
+    sale_in(columns.query, columns.header, cells)
+      == Sale { name: result.name, before: result.before, after: result.after }
+  }
+
+  row = figures.parse_row(cells[columns.name], cells[columns.before], cells[columns.after], line)
+  proof amount.spells_one_amount(trimmed(cells[columns.before]), row.before)
+  proof amount.spells_one_amount(trimmed(cells[columns.after]), row.after)
+  row
+}
+
+// Returns the figures, once every row has been entered.
+fn Ledger.close(self, query: Query) -> Figures {
+  proved require query == @columns.query
+  claim if succeeds {
+    @body.size > 0 and is_summary(result, query, @columns.header, @body)
+  }
+
+  if not @unmatched.is_empty() {
+    options = @unmatched.map(probe => probe.filter.option())
     fail Unreadable { message: "no row matches {options.join(", or ")}" }
   }
 
-  stalls = sums.stalls()
+  stalls = @sums.stalls()
   if stalls.is_empty() { fail Unreadable { message: "no row counts" } }
-  summary = Figures { stalls, headings: (query.before, query.after), export_rows }
-  spec lines = seen.filter(cells => is_filled(cells))
-  prove if csv.rows(text, ',') returns written { written == seen }
-  prove body.size > 0
-  prove found is some(known) and lines[0] == known.header and lines[1..] == body
-  prove every filter in query.filters { is_used(filter, lines[0], body) }
-  prove is_summary(summary, query, lines[0], body)
-  summary
+  Figures { stalls, headings: (query.before, query.after), export_rows: @export_rows }
 }
 
 // Two exports that differ only in the order of their rows give the same figures to draw and count.
