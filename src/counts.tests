@@ -1,5 +1,5 @@
 import csv
-import ./figures
+import ./plain { parse }
 
 test cell {
   "Rye"         => "Rye"
@@ -12,7 +12,7 @@ test cell {
 }
 
 test "numbers are exact, with no thousands commas or trailing zeros" {
-  stalls = figures.parse("a,\"1,200,000.50\",0.000000000000000001\nb,0,\"1,000\"").stalls
+  stalls = parse("a,\"1,200,000.50\",0.000000000000000001\nb,0,\"1,000\"").stalls
   expect write(stalls, Worth(1000 * amount.one)).lines()[1..] == [
     "a,1,1200000.5,0.000000000000000001,1200000.499999999999999999,1000,1200,1200",
     "b,1,0,1000,0,1000,0,0",

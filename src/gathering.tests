@@ -1,9 +1,9 @@
-import ./figures
 import ./inscription
+import ./plain
 
 // Returns the names of the stalls, or else the refusal.
 fn left_by(top: Size, text: Str) -> Text {
-  parsed = figures.parse(text.replace(" ", "\n").replace("MOST", "1000000000000000000"))
+  parsed = plain.parse(text.replace(" ", "\n").replace("MOST", "1000000000000000000"))
   shown = keep_top(parsed, top) catch e { return e.message }
   shown.stalls.map(stall => stall.name).join(", ")
 }

@@ -1,6 +1,6 @@
-import ./figures
+import ./plain
 
-fn verdict_on(table_text: Str) -> Text { verdict(figures.parse(table_text).stalls) }
+fn verdict_on(table_text: Str) -> Text { verdict(plain.parse(table_text).stalls) }
 
 test verdict_on {
   "a,5,5\nb,1,9"         => "Nothing was lost, so there is no goat."
@@ -11,7 +11,7 @@ test verdict_on {
 
 // Returns what the border says of rounding, when a tile is worth 10.
 fn rounding_of(table_text: Str) -> Text {
-  stalls = figures.parse(table_text).stalls
+  stalls = plain.parse(table_text).stalls
   worth = Worth(10 * amount.one)
   line = rounding_line(stalls, worth, tally.count_tiles(stalls, worth).sum(count => count.bitten))
   line.replace("Each count is rounded up or down by less than one tile.", "Rounded.")

@@ -7,6 +7,7 @@ import ./counts
 import ./figures { Stall }
 import ./gathering
 import ./picture
+import ./plain
 import ./query
 import ./rounding { Worth }
 import ./tally
@@ -55,7 +56,7 @@ claim never uses files except [files.read, io.save_or_print]
 
 claim before io.save_or_print(_, _) {
   read_table returned _
-    and (figures.parse returned _ or till.parse returned _)
+    and (plain.parse returned _ or till.parse returned _)
     and not io.save_or_print called
 }
 
@@ -67,11 +68,11 @@ claim before io.save_or_print(out, _) {
 }
 
 // What's drawn is the whole of what was read, once any small stalls are gathered.
-claim before figures.parse(text, _) { last read_table returned read and read == text }
+claim before plain.parse(text, _) { last read_table returned read and read == text }
 claim before till.parse(text, _) { last read_table returned read and read == text }
 
 claim before gathering.keep_top(given, _) {
-  (last figures.parse returned parsed and parsed == given)
+  (last plain.parse returned parsed and parsed == given)
     or (last till.parse returned summed and summed == given)
 }
 
@@ -181,7 +182,7 @@ fn run(options: Options) {
 
   parsed = match wanted {
     some(asked) => till.parse(text, asked)
-    none => figures.parse(text, options.header)
+    none => plain.parse(text, options.header)
   } catch e {
     fail Failure { exit: :bad_table, message: e.message }
   }

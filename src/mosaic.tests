@@ -1,7 +1,7 @@
 import ./amount
-import ./figures
+import ./plain
 
-fn mosaic_of(table_text: Str) -> Mosaic { Mosaic(figures.parse(table_text).stalls, amount.one) }
+fn mosaic_of(table_text: Str) -> Mosaic { Mosaic(plain.parse(table_text).stalls, amount.one) }
 fn goat_of(mosaic: Mosaic) -> Area { grid.bounds(mosaic.lots.flat_map(lot => lot.patch)) }
 
 test "a good month gets a tiny kid, and a terrible one a beast, in the same square" {
@@ -38,7 +38,7 @@ type Loss = Int where 0 <= it <= 60
 type Losses = List<Loss> where 1 <= it.size <= 8
 
 test "the biggest piece of the coat is a main cause's, however it's rounded" (losses: Losses) {
-  stalls = figures.parse(losses.map(loss => "row,70,{70 - loss}\n").join("")).stalls
+  stalls = plain.parse(losses.map(loss => "row,70,{70 - loss}\n").join("")).stalls
   pieces = pieces_of(Mosaic(stalls, Worth(amount.one * each(1, 7))))
   if pieces.flat_map(sizes => sizes).max() is some(biggest) {
     expect any i, sizes in pieces { sizes == [biggest] and losses.max() == losses[i] }

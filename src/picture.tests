@@ -1,6 +1,6 @@
 // These tests are the patient reader, who has only the SVG and counts what's in it.
 import ./amount
-import ./figures
+import ./plain
 
 data Tile { x: Int, y: Int, size: Text, color: Color }
 
@@ -34,7 +34,7 @@ fn is_same_tint(first: Color, second: Color) -> Bool {
 }
 
 fn svg_of(table_text: Str, worth: Int = 1) -> Text {
-  draw(figures.parse(table_text), Worth(amount.one * worth))
+  draw(plain.parse(table_text), Worth(amount.one * worth))
 }
 
 type Few = Int where 0 <= it <= 60
@@ -125,7 +125,7 @@ fn halves(count: Int) -> Text { "{count / 2}{if count % 2 == 1 { ".5" } else { "
 // The pairs and the worth are in halves, and the expected words come from them and from counting.
 fn expect_true_border(pairs: [(Few, Few)], worth: Int) {
   table_text = List.filled_by(pairs.size, i => "r{i},{halves(pairs[i].0)},{halves(pairs[i].1)}\n")
-  svg = draw(figures.parse(table_text.join("")), Worth(amount.one * worth / 2))
+  svg = draw(plain.parse(table_text.join("")), Worth(amount.one * worth / 2))
   [_, verdict, worth_line, rounding_line, key] = border_lines(svg) else panic("it has five lines")
 
   losses = pairs.map(((before, after)) => max(before - after, 0))

@@ -1,8 +1,9 @@
 // Adds up the rows of each name.
 import ./amount { Amount }
-import ./figures { Row, Stall, Unreadable }
+import ./figures { Stall, Unreadable }
+import ./row { Row }
 
-// What one row of an export says.
+// What one row of an export says, as the claims see it.
 pub spec data Sale { name: [u8], before: Int, after: Int }
 
 // Whether the stalls are in order of name, and each sale is in its own name's stall, just once.
@@ -72,7 +73,7 @@ pub fn Sums.add(edit self, row: Row, line: Int) {
   }
 
   // This limit covers each name's first amounts too.
-  @offered = figures.add_first_amount(@offered, row, line)
+  @offered = row.add_first_amount(@offered, line)
   so_far = @by_name.get(row.name) else Stall { name: row.name, before: 0, after: 0, row_count: 0 }
   after = Amount.of(so_far.after + row.after)
     else fail Unreadable.at(line, "this name's second amounts add up to more than 10^18")

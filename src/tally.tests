@@ -1,8 +1,6 @@
-import ./figures
+import ./plain
 
-fn worth_for(table_text: Str) -> Text {
-  amount.show(choose_worth(figures.parse(table_text).stalls))
-}
+fn worth_for(table_text: Str) -> Text { amount.show(choose_worth(plain.parse(table_text).stalls)) }
 
 test worth_for {
   "a,120,85\nb,40,44"       => "1"
@@ -21,7 +19,7 @@ test worth_for {
 test "a long table gets more tiles" { expect worth_for("a,50,1\n".repeat(300)) == "1" }
 
 fn counts_for(table_text: Str, worth: Int) -> List<(Size, Size)> {
-  counts = count_tiles(figures.parse(table_text).stalls, Worth(amount.one * worth))
+  counts = count_tiles(plain.parse(table_text).stalls, Worth(amount.one * worth))
   counts.map(count => (count.kept, count.bitten))
 }
 

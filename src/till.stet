@@ -2,8 +2,9 @@
 import csv
 import ./amount
 import ./columns { Columns, Probe }
-import ./figures { Figures, Row, Unreadable }
+import ./figures { Figures, Unreadable }
 import ./query { Filter, Query, cell_under, is_counted, is_match }
+import ./row { Row }
 import ./sheet { is_filled, trimmed }
 import ./sums { Sale, Sums, are_sums_of }
 
@@ -13,8 +14,8 @@ pub fn parse(text: Str, query: Query) -> Figures {
   claim if csv.rows(text, ',') fails _ { fails }
 
   claim if succeeds and csv.rows(text, ',') returns written {
-    lines = written.filter(cells => is_filled(cells))
-    lines.size > 1 and is_summary(result, query, lines[0], lines[1..])
+    rows = written.filter(cells => is_filled(cells))
+    rows.size > 1 and is_summary(result, query, rows[0], rows[1..])
   }
 
   var reader = sheet.Reader(text)
@@ -81,7 +82,7 @@ fn row_in(columns: Columns, cells: [Text], line: Int) -> Row {
       == Sale { name: result.name, before: result.before, after: result.after }
   }
 
-  row = figures.parse_row(cells[columns.name], cells[columns.before], cells[columns.after], line)
+  row = Row.parse(cells[columns.name], cells[columns.before], cells[columns.after], line)
   proof amount.spells_one_amount(trimmed(cells[columns.before]), row.before)
   proof amount.spells_one_amount(trimmed(cells[columns.after]), row.after)
   row
