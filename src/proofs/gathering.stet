@@ -17,38 +17,38 @@ proof fn totals_stay(stalls: [Stall], kept: [Stall], rest: [Stall], others: Stal
   claim (kept + [others]).sum(stall => stall.row_count) == stalls.sum(stall => stall.row_count)
 }
 
-proof fn causes_stay(stalls: [Stall], marks: [Bool], others: Stall) {
-  require marks.size == stalls.size
-  require lost(others) == marked(stalls, marks, true).sum(stall => lost(stall))
+proof fn causes_stay(stalls: [Stall], fates: [Fate], others: Stall) {
+  require fates.size == stalls.size
+  require lost(others) == with_fate(stalls, fates, :gathered).sum(stall => lost(stall))
   require lost(others) < max(worst_loss(stalls), 1)
-  claim main_causes(marked(stalls, marks, false) + [others]) == main_causes(stalls)
+  claim main_causes(with_fate(stalls, fates, :kept) + [others]) == main_causes(stalls)
 
-  worst_are_kept(stalls, marks, worst_loss(stalls))
-  kept = marked(stalls, marks, false)
+  worst_are_kept(stalls, fates, worst_loss(stalls))
+  kept = with_fate(stalls, fates, :kept)
   prove worst_loss(kept) == worst_loss(stalls)
 }
 
 // If the rest lost less than this between them, none of them lost this much.
-proof fn worst_are_kept(stalls: [Stall], marks: [Bool], loss: Int) {
-  require stalls.size <= marks.size
-  require marked(stalls, marks, true).sum(stall => lost(stall)) < max(loss, 1)
-  claim losing(marked(stalls, marks, false), loss) == losing(stalls, loss)
+proof fn worst_are_kept(stalls: [Stall], fates: [Fate], loss: Int) {
+  require stalls.size <= fates.size
+  require with_fate(stalls, fates, :gathered).sum(stall => lost(stall)) < max(loss, 1)
+  claim losing(with_fate(stalls, fates, :kept), loss) == losing(stalls, loss)
 
-  if stalls.size > 0 { worst_are_kept(stalls[..stalls.size - 1], marks, loss) }
+  if stalls.size > 0 { worst_are_kept(stalls[..stalls.size - 1], fates, loss) }
 }
 
 // Keeping fewer stalls only adds to those that are gathered.
 proof fn fewer_are_blamed(stalls: [Stall], fewer: Size, more: Size) {
   require fewer <= more
-  claim if choose(stalls, fewer) returns wide and choose(stalls, more) returns narrow {
-    if takes_blame(stalls, narrow) { takes_blame(stalls, wide) }
+  claim if decide_fates(stalls, fewer) returns wide and decide_fates(stalls, more) returns narrow {
+    if gathered_takes_blame(stalls, narrow) { gathered_takes_blame(stalls, wide) }
   }
 
-  if choose(stalls, fewer) returns wide
-      and choose(stalls, more) returns narrow
-      and takes_blame(stalls, narrow) {
-    few = biggest_losses(stalls, fewer)
-    many = biggest_losses(stalls, more)
+  if decide_fates(stalls, fewer) returns wide
+      and decide_fates(stalls, more) returns narrow
+      and gathered_takes_blame(stalls, narrow) {
+    few = are_in_top(stalls, fewer)
+    many = are_in_top(stalls, more)
     if is_subset(many, few) { subset_is_smaller(many, few) }
 
     // If one of the few weren't among the many, all of those would outrank it, and be among the
@@ -71,11 +71,12 @@ proof fn subset_is_smaller(narrow: [Bool], wide: [Bool]) {
   }
 }
 
-proof fn subset_loses_less(stalls: [Stall], narrow: [Bool], wide: [Bool]) {
-  require is_subset(narrow, wide), stalls.size <= wide.size
-  claim marked(stalls, narrow, true).size <= marked(stalls, wide, true).size
-  claim marked(stalls, narrow, true).sum(stall => lost(stall))
-    <= marked(stalls, wide, true).sum(stall => lost(stall))
+proof fn subset_loses_less(stalls: [Stall], narrow: [Fate], wide: [Fate]) {
+  require narrow.size == wide.size, stalls.size <= wide.size
+  require every i in 0..wide.size { wide[i] is :gathered or narrow[i] is :kept }
+  claim with_fate(stalls, narrow, :gathered).size <= with_fate(stalls, wide, :gathered).size
+  claim with_fate(stalls, narrow, :gathered).sum(stall => lost(stall))
+    <= with_fate(stalls, wide, :gathered).sum(stall => lost(stall))
 
   if stalls.size > 0 { subset_loses_less(stalls[..stalls.size - 1], narrow, wide) }
 }
