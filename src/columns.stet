@@ -1,6 +1,6 @@
 // Finds a query's headings in an export's header, and so which of its rows count.
 import unicode
-import ./figures { Unreadable }
+import ./failures { Unreadable }
 import ./query { Filter, Query, column_of, is_counted }
 import ./sheet { trimmed }
 

@@ -1,4 +1,4 @@
-// The figures that a table comes to, however it's read, or else why it's refused.
+// The figures that a table comes to, however it's read.
 import ./amount { Amount }
 
 // What's drawn as one awning and its shadow: the sum of `row_count` of the table's rows.
@@ -14,10 +14,4 @@ pub data Figures {
   stalls: List<Stall>,
   headings: (Text, Text) = ("before", "after"),  // Those of the two columns of amounts.
   export_rows: Size? = none,  // How many rows the export had, whether or not they counted.
-}
-
-pub data Unreadable { message: Text }
-
-pub fn Unreadable.at(line: Int, reason: Str) -> Unreadable {
-  Unreadable { message: "line {line}: {reason}" }
 }

@@ -2,7 +2,8 @@
 part proofs/gathering
 
 import ./amount { Amount }
-import ./figures { Figures, Stall, Unreadable }
+import ./failures { Unreadable }
+import ./figures { Figures, Stall }
 import ./ranking
 import ./tally { lost }
 

@@ -4,6 +4,7 @@ import io
 import system
 import ./amount
 import ./counts
+import ./failures { BadRequest, LostOutput, Unreadable }
 import ./figures { Stall }
 import ./gathering
 import ./picture
@@ -42,14 +43,6 @@ Options is cli.Cli {
   skip as "--skip HEADING=VALUE",
   top as "--top N"
 }
-
-table Exit    | code: u8 {
-  bad_table   | 1
-  bad_request | 2
-  lost_output | 3
-}
-
-data Failure { exit: Exit, message: Text }
 
 // The picture is the only file that's written, once, and only after the table has been accepted.
 claim never uses files except [files.read, io.save_or_print]
@@ -96,7 +89,7 @@ fn read_table(path: Path?, out: Path?) -> Text {
   if out is some(output) { check_output(output, path) }
   if bytes.find_invalid_utf8() is some(at) {
     line = 1 + bytes[..at].count(byte => byte == '\n')
-    fail Failure { exit: :bad_table, message: "line {line}: the table isn't UTF-8 text" }
+    fail Unreadable.at(line, "the table isn't UTF-8 text")
   }
 
   bytes.into_text() else panic("no byte is invalid")
@@ -108,15 +101,15 @@ fn check_output(file: Path, source: Path?) {
     if not has_contents(file) { return }
 
     if source is some(path) and io.is_same_file(path, file) {
-      fail Failure { exit: :bad_request, message: "--out would overwrite the table" }
+      fail BadRequest { message: "--out would overwrite the table" }
     }
 
     if not is_own_stream(file) and not is_picture(file) {
       message = "--out would overwrite a file that isn't a picture"
-      fail Failure { exit: :bad_request, message }
+      fail BadRequest { message }
     }
   } catch io.Error(e) {
-    fail Failure { exit: :bad_request, message: "--out can't be checked: {e}" }
+    fail BadRequest { message: "--out can't be checked: {e}" }
   }
 }
 
@@ -138,13 +131,13 @@ fn is_picture(file: Path) -> Bool {
 
 fn requested_worth(tile: Str, stalls: [Stall]) -> Worth {
   asked = amount.parse(tile) catch problem {
-    fail Failure { exit: :bad_request, message: "--tile {problem.message}" }
+    fail BadRequest { message: "--tile {problem.message}" }
   }
 
-  worth = Worth.of(asked) else fail Failure { exit: :bad_request, message: "--tile can't be 0" }
+  worth = Worth.of(asked) else fail BadRequest { message: "--tile can't be 0" }
   if not tally.fits(stalls, worth, tally.max_tiles) {
     message = "--tile {tile} would take more than {tally.max_tiles.with_commas()} tiles"
-    fail Failure { exit: :bad_request, message }
+    fail BadRequest { message }
   }
 
   worth
@@ -157,7 +150,7 @@ fn requested_top(top: Text?) -> Size? {
   text = try top
   if text.bytes.parse_size_clamped() is some(number) and number >= 1 { return number }
   message = "--top takes a whole number, 1 or more, and not \"{text}\""
-  fail Failure { exit: :bad_request, message }
+  fail BadRequest { message }
 }
 
 fn run(options: Options) {
@@ -168,28 +161,20 @@ fn run(options: Options) {
   // No counts are printed unless the picture, if there's to be one, has been saved.
   claim before counts.write(_, _) { options.out is none or io.save_or_print returned _ }
 
-  wanted = query.from_options(
-    options.by, options.before, options.after, options.only, options.skip,
-  ) catch e {
-    fail Failure { exit: :bad_request, message: e.message }
-  }
+  wanted = query.from_options(options.by, options.before, options.after, options.only, options.skip)
 
   top = requested_top(options.top)
   out = options.out?.path()
   text = read_table(options.file?.path(), out) catch io.Error(e) {
-    fail Failure { exit: :bad_request, message: "{e}" }
+    fail BadRequest { message: "{e}" }
   }
 
   parsed = match wanted {
     some(asked) => till.parse(text, asked)
     none => plain.parse(text, options.header)
-  } catch e {
-    fail Failure { exit: :bad_table, message: e.message }
   }
 
-  shown = gathering.keep_top(parsed, top) catch e {
-    fail Failure { exit: :bad_table, message: e.message }
-  }
+  shown = gathering.keep_top(parsed, top)
 
   worth = match options.tile {
     some(tile) => requested_worth(tile, shown.stalls)
@@ -202,7 +187,7 @@ fn run(options: Options) {
     // A large picture takes a minute to draw, and the file may have been written since its check.
     if out is some(file) { check_output(file, options.file?.path()) }
     io.save_or_print(out, add => add(svg)) catch e {
-      fail Failure { exit: :lost_output, message: "couldn't write the picture: {e}" }
+      fail LostOutput { message: "couldn't write the picture: {e}" }
     }
   }
 
@@ -210,15 +195,23 @@ fn run(options: Options) {
   if options.counts {
     listing = counts.write(shown.stalls, worth)
     io.with_stdout(add => add(listing)) catch e {
-      fail Failure { exit: :lost_output, message: "couldn't write the counts: {e}" }
+      fail LostOutput { message: "couldn't write the counts: {e}" }
     }
   }
+}
+
+fn report(exit_code: u8, message: Str) -> u8 {
+  io.report(exit_code, "goat: {system.unquoted_line(message)}")
 }
 
 fn main() -> u8 {
   options = cli.read<Options>("goat") catch e { return cli.report(e) }
   run(options) catch failure {
-    return io.report(failure.exit.code, "goat: {system.unquoted_line(failure.message)}")
+    return match failure {
+      Unreadable(e) => report(1, e.message)
+      BadRequest(e) => report(2, e.message)
+      LostOutput(e) => report(3, e.message)
+    }
   }
 
   0

@@ -2,7 +2,8 @@
 import csv
 import unicode
 import ./amount { Amount }
-import ./figures { Figures, Stall, Unreadable }
+import ./failures { Unreadable }
+import ./figures { Figures, Stall }
 import ./row { Row, parse_amount }
 import ./sheet { is_filled, trimmed }
 

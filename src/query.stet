@@ -1,5 +1,6 @@
 // What the user wants from an export: which columns to read, and which rows count.
 import unicode
+import ./failures { BadRequest }
 import ./sheet { trimmed }
 
 // `by`, `before` and `after` are the headings of the name and the two amounts. All text is trimmed.
@@ -7,8 +8,6 @@ pub data Query { by: Text, before: Text, after: Text, filters: List<Filter> = []
 
 pub type Kind = only | skip
 pub data Filter { kind: Kind, heading: Text, value: Text }
-
-pub data BadQuery { message: Text }
 
 // A row counts if it matches no --skip, and at least one --only for each heading that has any.
 pub spec fn is_counted(query: Query, header: [Text], cells: [Text]) -> Bool {
@@ -42,11 +41,11 @@ pub fn from_options(by: Text?, before: Text?, after: Text?, only: [Text], skip: 
   filters = only.map(text => Filter(:only, text)) + skip.map(text => Filter(:skip, text))
   if by is none and before is none and after is none {
     if filters.is_empty() { return none }
-    fail BadQuery { message: "--only and --skip need --by, --before and --after" }
+    fail BadRequest { message: "--only and --skip need --by, --before and --after" }
   }
 
   (some(name), some(first), some(second)) = (by, before, after)
-    else fail BadQuery { message: "--by, --before and --after come together" }
+    else fail BadRequest { message: "--by, --before and --after come together" }
 
   query = Query {
     by: unicode.trim(name),
@@ -56,7 +55,7 @@ pub fn from_options(by: Text?, before: Text?, after: Text?, only: [Text], skip: 
   }
 
   if query.by == query.before or query.by == query.after or query.before == query.after {
-    fail BadQuery { message: "--by, --before and --after have to name three different headings" }
+    fail BadRequest { message: "--by, --before and --after have to name three different headings" }
   }
 
   query
@@ -71,7 +70,7 @@ pub fn Filter.new(kind: Kind, text: Str) -> Filter {
   }
 
   (heading, some(value)) = text.cut('=')
-    else fail BadQuery { message: "--{kind.name} takes HEADING=VALUE, and not \"{text}\"" }
+    else fail BadRequest { message: "--{kind.name} takes HEADING=VALUE, and not \"{text}\"" }
   Filter { kind, heading: unicode.trim(heading), value: unicode.trim(value) }
 }
 

@@ -1,7 +1,7 @@
 // One row's name and amounts, which are read in the same way from a plain table or an export.
 import unicode
 import ./amount { Amount }
-import ./figures { Unreadable }
+import ./failures { Unreadable }
 import ./sheet { trimmed }
 
 pub data Row { name: Text, before: Amount, after: Amount }

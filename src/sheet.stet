@@ -1,7 +1,7 @@
 // Reads CSV a row at a time, and skips the blank rows. Plain tables and exports both start here.
 import csv
 import unicode
-import ./figures { Unreadable }
+import ./failures { Unreadable }
 
 // `seen` is every row so far, blank or not, and is only there for the proofs.
 pub type Reader {

@@ -1,6 +1,7 @@
 // Adds up the rows of each name.
 import ./amount { Amount }
-import ./figures { Stall, Unreadable }
+import ./failures { Unreadable }
+import ./figures { Stall }
 import ./row { Row }
 
 // What one row of an export says, as the claims see it.

@@ -2,7 +2,8 @@
 import csv
 import ./amount
 import ./columns { Columns, Probe }
-import ./figures { Figures, Unreadable }
+import ./failures { Unreadable }
+import ./figures { Figures }
 import ./query { Filter, Query, cell_under, is_counted, is_match }
 import ./row { Row }
 import ./sheet { is_filled, trimmed }
