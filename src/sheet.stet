@@ -3,6 +3,17 @@ import csv
 import unicode
 import ./failures { Unreadable }
 
+// Returns the table's text, or refuses it with the line of its first byte that isn't UTF-8.
+pub fn decode(take bytes: List<u8>) -> Text {
+  claim if succeeds { result.bytes == old bytes }
+
+  if bytes.find_invalid_utf8() is some(at) {
+    fail Unreadable.at(1 + bytes[..at].count(byte => byte == '\n'), "the table isn't UTF-8 text")
+  }
+
+  bytes.into_text() else panic("no byte is invalid")
+}
+
 // `seen` is every row so far, blank or not, and is only there for the proofs.
 pub type Reader {
   rest: csv.Reader,
