@@ -28,8 +28,8 @@ pub fn Reader.new(text: Str) -> Reader {
   Reader { rest: csv.reader(text, ','), text }
 }
 
-// Moves to the next row that isn't blank, or returns false if there's none.
-pub fn Reader.next(edit self) -> Bool {
+// Moves to the next row that isn't blank, or returns false if there's none. It's inline for speed.
+pub inline fn Reader.next(edit self) -> Bool {
   proved require @is_sound()
   claim @text == old @text
   claim if succeeds { @is_sound() }

@@ -67,22 +67,21 @@ pub type Sums {
 
 pub fn Sums.new() -> Sums { Sums {} }
 
-// `line` is where the row is in its file.
-pub fn Sums.add(edit self, row: Row, line: Int) {
+// `line` is where the row is in its file. It's inline for speed, since it runs for every row.
+pub inline fn Sums.add(edit self, row: Row, line: Int) {
   claim if succeeds {
     @added == old @added + [Sale { name: row.name, before: row.before, after: row.after }]
   }
 
   // This limit covers each name's first amounts too.
   @offered = row.add_first_amount(@offered, line)
-  so_far = @by_name.get(row.name) else Stall { name: row.name, before: 0, after: 0, row_count: 0 }
-  after = Amount.of(so_far.after + row.after)
-    else fail Unreadable.at(line, "this name's second amounts add up to more than 10^18")
-  @by_name[row.name] = Stall {
-    name: row.name,
-    before: so_far.before + row.before,
-    after,
-    row_count: so_far.row_count + 1,
+  if edit @by_name.get(row.name) is some(stall) {
+    stall.after = Amount.of(stall.after + row.after)
+      else fail Unreadable.at(line, "this name's second amounts add up to more than 10^18")
+    stall.before += row.before
+    stall.row_count += 1
+  } else {
+    @by_name[row.name] = Stall { name: row.name, before: row.before, after: row.after }
   }
 
   @added = proof_only(@added + [Sale { name: row.name, before: row.before, after: row.after }])
