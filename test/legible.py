@@ -1,17 +1,13 @@
 #!/usr/bin/env python3
 """Has Chromium set the words in the built program's pictures, and checks where the letters fall."""
-import base64
-import json
-import os
 import random
 import re
-import shutil
-import subprocess
-import sys
 import unicodedata
-from urllib.parse import unquote
 
-# For each line, this prints its text, its span, its room and the middle of each of its characters.
+import chromium
+from chromium import draw
+
+# For each line, this answers with its text, its span, its room and the middle of each of its characters.
 # A sign's room is as wide as its awning, and the border's as its slab.
 MEASURE = """
 const span = shape => [shape.getBBox().x, shape.getBBox().x + shape.getBBox().width];
@@ -28,10 +24,10 @@ const lines = [...document.querySelectorAll("text")].map(line => ({
     return box.x + box.width / 2;
   }),
 }));
-document.documentElement.textContent = "lines=" + encodeURIComponent(JSON.stringify(lines));
+answer(lines);
 """
 
-# For each picture, this prints the box around its ink, and how much ink there is.
+# For each picture, this answers with the box around its ink, and how much ink there is.
 MEASURE_INK = """
 onload = () => {
   const size = 1000;
@@ -50,28 +46,13 @@ onload = () => {
     }
     return {left, top, right, bottom, ink};
   });
-  document.documentElement.textContent = "lines=" + encodeURIComponent(JSON.stringify(lines));
+  answer(lines);
 };
 """
 
 
-def draw(rows, *options):
-    table = "".join(",".join(f'"{cell}"' for cell in row) + "\n" for row in rows)
-    return subprocess.check_output([os.environ["PROGRAM"], *options], input=table, encoding="utf-8")
-
-
-def run_page(body, script):
-    with open("page.html", "w", encoding="utf-8") as page:
-        page.write(f"<meta charset=utf-8>{body}<script>{script}</script>")
-    flags = ["--headless", "--no-sandbox", "--user-data-dir=profile", "--dump-dom"]
-    printed = subprocess.run(
-        [CHROMIUM, *flags, "page.html"], capture_output=True, text=True, check=True, timeout=300
-    ).stdout
-    return json.loads(unquote(re.search(r"lines=([^<]*)", printed)[1]))
-
-
 def measure(pictures, css):
-    lines = run_page(f"<style>{css}</style>{pictures}", MEASURE)
+    lines = chromium.ask(f"<style>{css}</style>{pictures}", MEASURE)
     assert len(lines) == pictures.count("<text") > 0
     return lines
 
@@ -132,8 +113,7 @@ def painted_alone(svg, line, css):
     only = "svg { visibility: hidden } #shown, clipPath { visibility: visible }"
     shown = line.replace("<text", "<text id='shown'")
     bare = re.sub(r"<rect x='-4.3'[^>]*>", "", svg)  # Tiles are slow to load.
-    styled = bare.replace(line, f"<style>{only} {css}</style>{shown}", 1)
-    return f"<img hidden src='data:image/svg+xml;base64,{base64.b64encode(styled.encode()).decode()}'>"
+    return chromium.hidden_image(bare.replace(line, f"<style>{only} {css}</style>{shown}", 1))
 
 
 def overlap(a, b):
@@ -153,7 +133,7 @@ def check_stack(svg, stack, css=""):
         for clip in ["", "* { clip-path: none }"]:
             images.append(painted_alone(svg.replace(stack, ""), lines[i].replace(stack, ""), css + clip))
 
-    inks = run_page("".join(images), MEASURE_INK)
+    inks = chromium.ask("".join(images), MEASURE_INK)
     inks, rests = inks[: len(lines)], inks[len(lines) :]
     assert all(ink["ink"] > 0 for ink in inks + rests)
     for i, clipped, whole in zip(stacked, rests[::2], rests[1::2], strict=True):
@@ -162,11 +142,7 @@ def check_stack(svg, stack, css=""):
         assert clipped == whole, ascii((lines[i], clipped, whole, css))
 
 
-CHROMIUM = shutil.which("chromium")
-if CHROMIUM is None:
-    with open(os.environ["SKIP_FILE"], "w") as reason:
-        reason.write("Chromium isn't installed")
-    sys.exit()
+chromium.skip_unless_installed()
 
 check_order(draw([("לחם", "נאפו", "נמכרו"), ("שיפון", 30, 30)]))
 

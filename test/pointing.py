@@ -1,15 +1,10 @@
 #!/usr/bin/env python3
 """Has Chromium point at the tiles in the built program's pictures, and checks what they say."""
-import json
-import os
 import random
-import re
-import shutil
-import subprocess
-import sys
-from urllib.parse import unquote
 
-# For each group of counted tiles, this prints the titles that a pointer finds at these offsets from
+import chromium
+
+# For each group of counted tiles, this answers with the titles that a pointer finds at `offsets` from
 # their middles. It scrolls to each tile, since only what's in the window can be pointed at.
 POINT = """
 const title = shape => shape.querySelector(":scope > title")?.textContent ?? title(shape.parentNode);
@@ -23,21 +18,13 @@ const groups = [...document.querySelectorAll(".kept, .bitten, .patch")].map(grou
   });
   return [...new Set(titles)];
 });
-document.documentElement.textContent = "groups=" + encodeURIComponent(JSON.stringify(groups));
+answer(groups);
 """
 
 
 def point_at(rows, offsets):
-    table = "".join(f"{name},{before},{after}\n" for name, before, after in rows)
-    svg = subprocess.check_output([os.environ["PROGRAM"], "--tile", "1"], input=table, encoding="utf-8")
-    with open("page.html", "w", encoding="utf-8") as page:
-        page.write(f"<meta charset=utf-8><style>svg {{ width: 4000px }}</style>{svg}")
-        page.write(f"<script>const offsets = {json.dumps(offsets)}; {POINT}</script>")
-    flags = ["--headless", "--no-sandbox", "--user-data-dir=profile", "--dump-dom"]
-    printed = subprocess.run(
-        [CHROMIUM, *flags, "page.html"], capture_output=True, text=True, check=True, timeout=300
-    ).stdout
-    return json.loads(unquote(re.search(r"groups=([^<]*)", printed)[1]))
+    svg = chromium.draw(rows, "--tile", "1")
+    return chromium.ask(f"<style>svg {{ width: 4000px }}</style>{svg}", POINT, offsets=offsets)
 
 
 def label(name, fate, count):
@@ -57,11 +44,7 @@ def check(rows):
         assert found == expected, (found, expected, rows)
 
 
-CHROMIUM = shutil.which("chromium")
-if CHROMIUM is None:
-    with open(os.environ["SKIP_FILE"], "w") as reason:
-        reason.write("Chromium isn't installed")
-    sys.exit()
+chromium.skip_unless_installed()
 
 THIRTEEN = [(f"P{i}", 20, 19) for i in range(1, 13)] + [("Rye", 100, 40)]
 rye_patch = point_at(THIRTEEN, [(0, 0)])[-1]

@@ -4,15 +4,11 @@
 Something shows wherever painting it black or white makes a difference, so whatever lies over it is
 noticed, however that's drawn.
 """
-import base64
-import json
-import os
 import random
 import re
-import shutil
-import subprocess
-import sys
 from xml.etree import ElementTree
+
+import chromium
 
 SVG = "{http://www.w3.org/2000/svg}"
 TILES = ".kept rect, .bitten rect, .patch rect"
@@ -20,7 +16,7 @@ ZOOM = 2  # pixels for each of the SVG's units
 PITCH = 10
 FACE = 0.73  # the share of its cell that a tile fills
 
-# For each pair of pictures, this prints how much they differ in each box, from 0 to 1.
+# For each pair of pictures, this answers with how much they differ in each box, from 0 to 1.
 MEASURE = """
 onload = () => {
   const pixels = image => {
@@ -40,7 +36,7 @@ onload = () => {
       return sum / 255 / side / side;
     }));
   }
-  document.documentElement.textContent = "shares=" + JSON.stringify(shares);
+  answer(shares);
 };
 """
 
@@ -51,21 +47,8 @@ def measure(svg, size, boxes, views):
     for target, paint, css in views:
         for shade in ["#000", "#fff"]:
             style = f"<style>{css} {target} {{ {paint}: {shade}; visibility: visible }}</style>"
-            source = base64.b64encode(svg.replace("</svg>", style + "</svg>").encode()).decode()
-            images += f"<img hidden src='data:image/svg+xml;base64,{source}'>"
-    with open("page.html", "w") as page:
-        page.write(f"{images}<script>const size = {size}, boxes = {boxes}; {MEASURE}</script>")
-    flags = ["--headless", "--no-sandbox", "--user-data-dir=profile", "--dump-dom"]
-    printed = subprocess.run(
-        [CHROMIUM, *flags, "page.html"], capture_output=True, text=True, check=True, timeout=300
-    ).stdout
-    return json.loads(re.search(r"shares=(\[.*\])", printed)[1])
-
-
-def draw(rows):
-    table = "".join(f"{name},{before},{after}\n" for name, before, after in rows)
-    command = [os.environ["PROGRAM"], "--tile", "1"]
-    return subprocess.check_output(command, input=table, encoding="utf-8")
+            images += chromium.hidden_image(svg.replace("</svg>", style + "</svg>"))
+    return chromium.ask(images, MEASURE, size=size, boxes=boxes)
 
 
 def place_of(tile):
@@ -73,7 +56,7 @@ def place_of(tile):
 
 
 def check(rows):
-    svg = draw(rows)
+    svg = chromium.draw(rows, "--tile", "1")
     root = ElementTree.fromstring(svg)
     origin, _, side, _ = map(float, root.get("viewBox").split())
     places = [
@@ -114,17 +97,18 @@ def check(rows):
 
 def check_seams(befores, afters):
     """At 1,000 pixels wide, a seam fills a whole pixel between two tiles, and grout has none of it."""
-    svg = draw(("row", before, after) for before, after in zip(befores, afters, strict=True))
+    rows = [("row", before, after) for before, after in zip(befores, afters, strict=True)]
+    svg = chromium.draw(rows, "--tile", "1")
     root = ElementTree.fromstring(svg)
     origin, _, side, _ = map(float, root.get("viewBox").split())
     owners = {
-        tuple(place_of(tile)): row
-        for row, patch in enumerate(root.findall(f".//{SVG}g[@class='patch']"))
+        tuple(place_of(tile)): owner
+        for owner, patch in enumerate(root.findall(f".//{SVG}g[@class='patch']"))
         for tile in patch.findall(f"{SVG}rect")
     }
     joints = [
-        ((x + dx / 2, y + dy / 2), other != row and other % 12 == row % 12)
-        for (x, y), row in owners.items()
+        ((x + dx / 2, y + dy / 2), other != owner and other % 12 == owner % 12)
+        for (x, y), owner in owners.items()
         for dx, dy in [(PITCH, 0), (0, PITCH)]
         if (other := owners.get((x + dx, y + dy))) is not None
     ]
@@ -136,11 +120,7 @@ def check_seams(befores, afters):
         assert share > 0.9 if is_seam else share == 0, (place, share)
 
 
-CHROMIUM = shutil.which("chromium")
-if CHROMIUM is None:
-    with open(os.environ["SKIP_FILE"], "w") as reason:
-        reason.write("Chromium isn't installed")
-    sys.exit()
+chromium.skip_unless_installed()
 
 check_seams(
     [100, 60, 80, 50, 50, 150, 40, 60, 60, 40, 60, 40, 150],
