@@ -83,8 +83,10 @@ pub fn Mosaic.new(stalls: [Stall], worth: Worth) -> Mosaic {
     lots.push(Lot { areas, kept, bitten, patch: patches[at], has_fringe: stall.grew() })
   }
 
-  // The patches hold what was bitten, so what's known of the bites' total is true of the goat.
+  // The patches hold what was bitten.
   prove lots.map(lot => lot.patch.size) == bites
+
+  // So what's known of the bites' total is true of the goat.
   prove lots.sum(lot => lot.patch.size) == counts.sum(count => count.bitten)
 
   if fault_in(lots, plan.side) is some(fault) { panic("{fault}") }

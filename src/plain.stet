@@ -29,7 +29,6 @@ pub fn parse(text: Str, has_header: Bool = false) -> Figures {
   var reader = sheet.Reader(text), figures = Figures { stalls: [] }
   var is_first = true, total: Amount = 0
   while reader.next() {
-    invariant reader.is_sound() and reader.text == text
     invariant is_first == (reader.rows().size == 0)
     invariant total == figures.stalls.sum(stall => stall.before)
     invariant are_stalls_of(figures.stalls, reader.rows(), has_header)

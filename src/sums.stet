@@ -37,6 +37,7 @@ pub proof fn order_is_ignored(
 
   // Each list has all the other's stalls, and both are in order of name.
   prove every stall in stalls { other_stalls.has(stall) } by {
+    // The same sales make the same stall, whichever order they're in.
     is_among(stall, sales, other_stalls, shuffled)
   }
 

@@ -26,7 +26,6 @@ pub fn parse(text: Str, query: Query) -> Figures {
 
   var ledger = Ledger(query, reader.cells())
   while reader.next() {
-    invariant reader.is_sound() and reader.text == text and ledger.columns.query == query
     invariant reader.rows() == [ledger.columns.header] + ledger.body
 
     ledger.enter(reader.cells(), reader.line())

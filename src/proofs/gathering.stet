@@ -49,6 +49,8 @@ proof fn fewer_are_blamed(stalls: [Stall], fewer: Size, more: Size) {
       and gathered_takes_blame(stalls, narrow) {
     few = are_in_top(stalls, fewer)
     many = are_in_top(stalls, more)
+
+    // The many can't all be among the few, unless they're the same stalls.
     if is_subset(many, few) { subset_is_smaller(many, few) }
 
     // If one of the few weren't among the many, all of those would outrank it, and be among the
